@@ -3,12 +3,13 @@
 import json { Json }
 
 pub const seedling_radius = 1500
+pub const fastest_growth = 2000
 pub const stiffest = 350
 pub const supplest = 1600
 
 // How far the flesh can get ahead of the skin before the skin splits.
 pub type Stretch = Int where stiffest <= it <= supplest
-pub type Growth = Int where 0 <= it <= 2000
+pub type Growth = Int where 0 <= it <= fastest_growth
 
 pub type Patch {
   pub readonly flesh: Int,

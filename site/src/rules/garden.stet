@@ -1,0 +1,134 @@
+// One summer's plant, and how it grows from one morning to the next.
+import json { Json }
+import random
+import ./bed { Bed }
+import ./outline { Place, neighbors_of, patch_count, side_of }
+import ./seed { Seed }
+import ./skin { Growth, Patch, fastest_growth, seedling_radius, stiffest }
+import ./weather { Sky, draw_summer, summer_days }
+
+const full_leaf = 100
+const leaf_growth = 11
+
+pub type Day = Int where 0 <= it <= summer_days
+pub type LeafSize = Int where 0 <= it <= full_leaf
+pub type LeafVigor = Int where 75 <= it <= 135
+
+// Some leaves are greedier than others, which is why no turnip comes out round.
+pub data Leaf { size: LeafSize, vigor: LeafVigor }
+pub Leaf is Json
+
+pub type Garden {
+  pub readonly seed: Seed,
+  pub readonly weather: List<Sky>,
+  // How many days have passed.
+  pub readonly day: Day,
+  pub readonly bed: Bed,
+  pub readonly leaves: List<Leaf>,
+  pub readonly patches: List<Patch>,
+}
+  claim @weather.size == summer_days
+  claim @leaves.size == patch_count and @patches.size == patch_count
+  claim every patch in @patches { patch.flesh <= seedling_radius + @day * fastest_growth }
+
+pub Garden is Json
+
+// The same luck always brings the same weather and the same leaves.
+pub fn Garden.new(seed: Seed, luck: u32) -> Garden {
+  claim result.day == 0 and result.seed == seed
+  claim every patch in result.patches { not patch.is_cracked }
+
+  var rng = random.new(luck)
+  weather = draw_summer(edit rng)
+  leaves = List.filled_by(patch_count, _ => Leaf { size: 40, vigor: rng.between(75, 135) })
+  patches = List.filled(patch_count, Patch(seed.best_stretch()))
+  Garden { seed, weather, day: 0, bed: Bed {}, leaves, patches }
+}
+
+pub fn Garden.is_over(self) -> Bool { @day == summer_days }
+
+// Harvest day is always overcast.
+pub fn Garden.sky(self) -> Sky { @weather.get(@day) else :cloudy }
+
+// The sugar that one leaf makes today.
+pub fn Garden.sugar(self, place: Place) -> Int {
+  leaf = @leaves[place]
+  light = @bed.light_percent(@sky(), side_of(place))
+  leaf.size * leaf.vigor * light * @seed.sugar_percent() / 500_000
+}
+
+// How much a patch swells today. Two thirds of a leaf's sugar go to its own patch, and the rest to
+// the two beside it. Half of what reaches a cracked patch leaks away.
+pub fn Garden.growth(self, place: Place) -> Growth {
+  if @is_over() { return 0 }
+  (before, after) = neighbors_of(place)
+  sugar = (@sugar(before) + 4 * @sugar(place) + @sugar(after)) / 6
+  kept = if @patches[place].is_cracked { sugar / 2 } else { sugar }
+  (kept * @appetite_percent(place) * @bed.swelling_percent(@sky()) / 10_000).clamp(
+    0,
+    fastest_growth,
+  )
+}
+
+// A patch that lags behind its neighbors makes more of its sugar, which keeps the outline smooth.
+fn Garden.appetite_percent(self, place: Place) -> Int {
+  (before, after) = neighbors_of(place)
+  flesh = @patches[place].flesh
+  lag = @patches[before].flesh + @patches[after].flesh - 2 * flesh
+  (100 + 250 * lag / flesh).clamp(50, 160)
+}
+
+// What the gauge shows: the strain that a patch will be under by tonight, as a percentage.
+pub fn Garden.strain_tonight(self, place: Place) -> Int {
+  @patches[place].strain_after(@growth(place))
+}
+
+pub fn Garden.will_split(self, place: Place) -> Bool {
+  not @patches[place].is_cracked and @strain_tonight(place) > 100
+}
+
+pub fn Garden.after_day(self) -> Garden {
+  proved require not @is_over()
+  claim result.day == @day + 1 and result.seed == @seed and result.weather == @weather
+
+  // A crack opens where the flesh has outgrown the skin by more than it can stretch, and only
+  // there.
+  claim every place: Place {
+    before = @patches[place]
+    after = result.patches[place]
+    after.is_cracked == (before.is_cracked or after.flesh - before.skin > before.stretch)
+  }
+
+  // No crack comes as a surprise, and no warning is a false alarm.
+  claim every place: Place {
+    result.patches[place].is_cracked == (@patches[place].is_cracked or @strain_tonight(place) > 100)
+  }
+
+  claim every place: Place { result.patches[place].flesh >= @patches[place].flesh }
+
+  Garden {
+    ..self,
+    day: @day + 1,
+    bed: @bed.after_day(@sky()),
+    leaves: @leaves.map(leaf => Leaf { ..leaf, size: min(leaf.size + leaf_growth, full_leaf) }),
+    patches: List.filled_by(patch_count, place => @patch_after_day(place)),
+  }
+}
+
+fn Garden.patch_after_day(self, place: Place) -> Patch {
+  patch = @patches[place]
+  stretch = patch.stretch + @bed.weathering(@sky(), place)
+  patch.after_day(@growth(place), stretch.clamp(stiffest, @seed.best_stretch()))
+}
+
+pub fn Garden.cracks(self) -> Int { @patches.count(patch => patch.is_cracked) }
+
+// Each patch is a wedge of a ball. One that has cracked has wept away a quarter of its weight.
+pub fn Garden.kilos(self) -> Int {
+  quarters = @patches.sum(patch => {
+    size = patch.flesh / 10
+    size * size * size * (if patch.is_cracked { 3 } else { 4 })
+  })
+
+  max(quarters / 100_000_000, 1)
+}
