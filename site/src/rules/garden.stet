@@ -1,14 +1,17 @@
 // One summer's plant, and how it grows from one morning to the next.
 import json { Json }
 import random
-import ./bed { Bed }
+import ./bed { Bed, highest_heap }
+import ./chore { Chore }
 import ./outline { Place, neighbors_of, patch_count, side_of }
 import ./seed { Seed }
+import ./sister { Sister }
 import ./skin { Growth, Patch, fastest_growth, seedling_radius, stiffest }
 import ./weather { Sky, draw_summer, summer_days }
 
 const full_leaf = 100
 const leaf_growth = 11
+const canful = 15
 
 pub type Day = Int where 0 <= it <= summer_days
 pub type LeafSize = Int where 0 <= it <= full_leaf
@@ -26,6 +29,7 @@ pub type Garden {
   pub readonly bed: Bed,
   pub readonly leaves: List<Leaf>,
   pub readonly patches: List<Patch>,
+  pub readonly sister: Sister,
 }
   claim @weather.size == summer_days
   claim @leaves.size == patch_count and @patches.size == patch_count
@@ -42,7 +46,7 @@ pub fn Garden.new(seed: Seed, luck: u32) -> Garden {
   weather = draw_summer(edit rng)
   leaves = List.filled_by(patch_count, _ => Leaf { size: 40, vigor: rng.between(75, 135) })
   patches = List.filled(patch_count, Patch(seed.best_stretch()))
-  Garden { seed, weather, day: 0, bed: Bed {}, leaves, patches }
+  Garden { seed, weather, day: 0, bed: Bed {}, leaves, patches, sister: Sister {} }
 }
 
 pub fn Garden.is_over(self) -> Bool { @day == summer_days }
@@ -58,11 +62,12 @@ pub fn Garden.sugar(self, place: Place) -> Int {
 }
 
 // How much a patch swells today. Two thirds of a leaf's sugar go to its own patch, and the rest to
-// the two beside it. Half of what reaches a cracked patch leaks away.
+// the two beside it. Every crack bleeds a little from the whole root, and half of what reaches a
+// cracked patch leaks away.
 pub fn Garden.growth(self, place: Place) -> Growth {
   if @is_over() { return 0 }
   (before, after) = neighbors_of(place)
-  sugar = (@sugar(before) + 4 * @sugar(place) + @sugar(after)) / 6
+  sugar = (@sugar(before) + 4 * @sugar(place) + @sugar(after)) / 6 * (100 - 2 * @cracks()) / 100
   kept = if @patches[place].is_cracked { sugar / 2 } else { sugar }
   (kept * @appetite_percent(place) * @bed.swelling_percent(@sky()) / 10_000).clamp(
     0,
@@ -85,6 +90,33 @@ pub fn Garden.strain_tonight(self, place: Place) -> Int {
 
 pub fn Garden.will_split(self, place: Place) -> Bool {
   not @patches[place].is_cracked and @strain_tonight(place) > 100
+}
+
+// Whether a chore would make any difference.
+pub fn Garden.has_use_for(self, chore: Chore) -> Bool {
+  match chore {
+    :water => @bed.moisture < 100
+    :water_sister => @sister.moisture < 100
+    :shade(_) => true
+    :heap(side) => @bed.shelter(side).heap < highest_heap
+    :thin(place) => @leaves[place].size > 0
+  }
+}
+
+pub fn Garden.apply(edit self, chore: Chore) {
+  // No chore touches the turnip itself, so none can crack it before the gauge has been seen.
+  claim @patches == old @patches and @day == old @day
+
+  match chore {
+    :water => @bed.moisture = min(@bed.moisture + canful, 100)
+    :water_sister => @sister = @sister.watered()
+    :shade(side) => @bed.shelter(side).is_shaded = not @bed.shelter(side).is_shaded
+    :heap(side) => @bed.shelter(side).heap = min(@bed.shelter(side).heap + 1, highest_heap)
+    :thin(place) => {
+      @leaves[place].size = 0
+      @sister = @sister.mulched()
+    }
+  }
 }
 
 pub fn Garden.after_day(self) -> Garden {
@@ -112,6 +144,7 @@ pub fn Garden.after_day(self) -> Garden {
     bed: @bed.after_day(@sky()),
     leaves: @leaves.map(leaf => Leaf { ..leaf, size: min(leaf.size + leaf_growth, full_leaf) }),
     patches: List.filled_by(patch_count, place => @patch_after_day(place)),
+    sister: @sister.after_day(@sky()),
   }
 }
 
@@ -123,12 +156,12 @@ fn Garden.patch_after_day(self, place: Place) -> Patch {
 
 pub fn Garden.cracks(self) -> Int { @patches.count(patch => patch.is_cracked) }
 
-// Each patch is a wedge of a ball. One that has cracked has wept away a quarter of its weight.
+// Each patch is a wedge of a ball. One that has cracked has wept away half of its weight.
 pub fn Garden.kilos(self) -> Int {
-  quarters = @patches.sum(patch => {
+  halves = @patches.sum(patch => {
     size = patch.flesh / 10
-    size * size * size * (if patch.is_cracked { 3 } else { 4 })
+    size * size * size * (if patch.is_cracked { 1 } else { 2 })
   })
 
-  max(quarters / 100_000_000, 1)
+  max(halves / 50_000_000, 1)
 }

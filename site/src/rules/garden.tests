@@ -38,13 +38,42 @@ test "a downpour splits a turnip after a drought, but not one that was kept mois
   expect Garden { ..moist, weather: storms }.after_day().cracks() == 0
 }
 
-test "a crack costs a quarter of that patch's weight, and half of its growth" {
+test "a crack costs half of that patch's weight and growth, and bleeds the rest" {
   var whole = Patch(1600)
   for _ in 0..17 { whole = whole.after_day(500, 1600) }
   var split = Patch(400)
   for _ in 0..17 { split = split.after_day(500, 400) }
   sound = Garden { ..even_garden(:cloudy), day: 17, patches: List.filled(patch_count, whole) }
   cracked = Garden { ..sound, patches: List.filled(patch_count, split) }
-  expect (sound.kilos(), cracked.kilos()) == (480, 360)
-  expect (sound.growth(0), cracked.growth(0)) == (144, 72)
+  expect (sound.kilos(), cracked.kilos()) == (480, 240)
+
+  // Twelve cracks leave 129 of each patch's 170 of sugar, and half of that swells at 85%.
+  expect (sound.growth(0), cracked.growth(0)) == (144, 54)
+}
+
+test "thinning a leaf eases its own patch most, and feeds the sister" {
+  var garden = even_garden(:cloudy)
+  garden.apply(:thin(3))
+  expect [1, 2, 3, 4].map(place => garden.growth(place)) == [144, 119, 47, 119]
+  expect garden.sister.ripeness == 1 and not garden.has_use_for(:thin(3))
+  expect garden.after_day().leaves[3].size == 11
+}
+
+test "one can is gentle, but two at once are a soaking" {
+  var garden = even_garden(:cloudy)
+  garden.apply(:water)
+  expect garden.bed.moisture == 70 and garden.bed.soaking(:cloudy) == 0
+  garden.apply(:water)
+  expect garden.bed.moisture == 85 and garden.bed.soaking(:cloudy) == 15
+}
+
+test "shade and soil go on the side that was asked for" {
+  var garden = even_garden(:cloudy)
+  garden.apply(:shade(:left))
+  for _ in 0..2 { garden.apply(:heap(:right)) }
+  expect garden.bed.left.is_shaded and not garden.bed.right.is_shaded
+  expect (garden.bed.left.heap, garden.bed.right.heap) == (0, 2)
+  expect garden.has_use_for(:heap(:left)) and not garden.has_use_for(:heap(:right))
+  garden.apply(:shade(:left))
+  expect not garden.bed.left.is_shaded
 }
