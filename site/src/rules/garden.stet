@@ -165,3 +165,6 @@ pub fn Garden.kilos(self) -> Int {
 
   max(halves / 50_000_000, 1)
 }
+
+// How hard the ground holds on, in kilos. Heaped soil holds on too.
+pub fn Garden.grip(self) -> Int { 20 + @kilos() / 5 + 20 * (@bed.left.heap + @bed.right.heap) }

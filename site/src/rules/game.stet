@@ -1,0 +1,125 @@
+// The whole game: this year's summer and harvest, and the years before it.
+import json { Json }
+import ./chore { Chore, chores_a_day }
+import ./garden { Garden }
+import ./outline { Place }
+import ./rope { Kilos, Rope }
+import ./seed { Seed }
+import ./sister { Virtue, offspring }
+
+pub data Harvest { kilos: Kilos, cracks: Size, helpers: Size }
+pub Harvest is Json
+
+pub type Game {
+  // The garden before today's chores, which are kept apart so that they can be taken back.
+  morning: Garden,
+  pub readonly chores: List<Chore>,
+  // This is none until the harvest begins.
+  pub readonly rope: Rope?,
+  pub readonly earlier_years: List<Harvest>,
+}
+  claim @chores.size <= chores_a_day
+
+pub Game is Json
+
+pub fn Game.new(luck: u32) -> Game {
+  Game { morning: Garden(Seed {}, luck), chores: [], rope: none, earlier_years: [] }
+}
+
+pub fn Game.year(self) -> Int { @earlier_years.size + 1 }
+
+// The garden as the player sees it, with today's chores done.
+pub fn Game.garden(self) -> Garden {
+  claim result.patches == @morning.patches and result.day == @morning.day
+  claim if @chores.is_empty() { result == @morning }
+
+  var garden = copy @morning
+  for chore in @chores { garden.apply(chore) }
+  garden
+}
+
+pub fn Game.is_growing(self) -> Bool { @rope is none and not @morning.is_over() }
+
+pub fn Game.can_do(self, chore: Chore) -> Bool {
+  @is_growing() and @chores.size < chores_a_day and @garden().has_use_for(chore)
+}
+
+pub fn Game.do_chore(edit self, chore: Chore) {
+  claim @morning == old @morning and @rope == old @rope
+
+  if @can_do(chore) { @chores.push(chore) }
+}
+
+pub fn Game.undo_chore(edit self) {
+  claim @morning == old @morning and @rope == old @rope
+
+  _ = @chores.pop()
+}
+
+pub fn Game.pass_day(edit self) {
+  spec shown = old @garden()
+  claim if not old @is_growing() { identical(self, old self) }
+
+  // The day opens just the cracks that the gauge showed, once the chores were done.
+  claim if old @is_growing() {
+    every place: Place {
+      @garden().patches[place].is_cracked
+        == (shown.patches[place].is_cracked or shown.will_split(place))
+    }
+  }
+
+  if not @is_growing() { return }
+  @morning = @garden().after_day()
+  @chores.clear()
+}
+
+// The harvest can begin on any day.
+pub fn Game.begin_harvest(edit self) {
+  spec shown = old @garden()
+  claim @morning.patches == old @morning.patches
+  claim match old @rope {
+    some(_) => identical(self, old self)
+    none => @rope is some(rope)
+      and rope.weight == shown.kilos()
+      and rope.grip == shown.grip()
+      and rope.helpers == 0
+  }
+
+  if @rope is not none { return }
+  garden = @garden()
+  @rope = Rope(garden.kilos(), garden.grip())
+  @morning = garden
+  @chores.clear()
+}
+
+pub fn Game.call_helper(edit self) {
+  claim @morning == old @morning
+
+  if edit @rope is some(rope) { rope.call_helper() }
+}
+
+// This year's result, once the turnip is out of the ground.
+pub fn Game.harvest(self) -> Harvest? {
+  rope = try @rope
+  if not rope.is_out() { return none }
+  Harvest { kilos: rope.weight, cracks: @morning.cracks(), helpers: rope.helpers }
+}
+
+pub fn Game.next_seed(self, virtue: Virtue) -> Seed {
+  offspring(@morning.seed, @morning.sister.pods(), virtue)
+}
+
+// A new year can only begin once the old turnip is out.
+pub fn Game.sow(edit self, virtue: Virtue, luck: u32) {
+  claim match old @harvest() {
+    some(harvest) =>
+      @earlier_years == old @earlier_years + [harvest] and @morning.seed == old @next_seed(virtue)
+    none => identical(self, old self)
+  }
+
+  harvest = @harvest() else return
+  @earlier_years.push(harvest)
+  @morning = Garden(@next_seed(virtue), luck)
+  @chores.clear()
+  @rope = none
+}
