@@ -1,0 +1,30 @@
+// Fits the stage into a canvas of any shape.
+import ./geometry { Point }
+
+// At least this much of the stage is always in view.
+const stage_width = 740.0
+const stage_height = 700.0
+
+// The size of the canvas, the pixels to a unit of the stage, and the pixel that its origin is at.
+pub data Camera { width: F64, height: F64, scale: F64, origin: Point }
+
+pub fn Camera.new(width: F64, height: F64) -> Camera {
+  scale = min(width / stage_width, height / stage_height)
+  Camera { width, height, scale, origin: Point { x: width / 2.0, y: height * 0.63 } }
+}
+
+pub fn Camera.to_stage(self, x: F64, y: F64) -> Point {
+  Point { x: (x - @origin.x) / @scale, y: (y - @origin.y) / @scale }
+}
+
+// The part of the stage that's in view.
+pub data Frame { left: F64, top: F64, right: F64, bottom: F64 }
+
+pub fn Camera.frame(self) -> Frame {
+  first = @to_stage(0.0, 0.0)
+  last = @to_stage(@width, @height)
+  Frame { left: first.x, top: first.y, right: last.x, bottom: last.y }
+}
+
+pub fn Frame.width(self) -> F64 { @right - @left }
+pub fn Frame.height(self) -> F64 { @bottom - @top }

@@ -1,0 +1,61 @@
+// The game moves in whole days, but the picture moves smoothly. This is what's on the screen now,
+// which is always easing toward the garden.
+import ./bulb { Bulb }
+import ./geometry { blend }
+import ../rules/garden { Garden }
+import ../rules/weather { Sky }
+
+// The sun's place runs from -1 on the left to 1 on the right. The rest run from 0 to 1.
+pub data Air { sun_place: F64, heat: F64, cloud: F64, rain: F64 }
+
+table air_of(sky: Sky) -> Air {
+  :cloudy      => Air { sun_place: 0.0, heat: 0.0, cloud: 0.65, rain: 0.0 }
+  :morning_sun => Air { sun_place: -1.0, heat: 0.2, cloud: 0.0, rain: 0.0 }
+  :evening_sun => Air { sun_place: 1.0, heat: 0.2, cloud: 0.0, rain: 0.0 }
+  :scorcher    => Air { sun_place: 0.0, heat: 1.0, cloud: 0.0, rain: 0.0 }
+  :shower      => Air { sun_place: 0.0, heat: 0.0, cloud: 0.8, rain: 0.25 }
+  :downpour    => Air { sun_place: 0.0, heat: 0.0, cloud: 1.0, rain: 1.0 }
+}
+
+pub data Motion {
+  // Seconds of breeze, drifting cloud and flowing sugar.
+  time: F64 = 0.0,
+  air: Air,
+  moisture: F64,
+  flesh: List<F64>,
+  leaves: List<F64>,
+}
+
+pub fn Motion.new(garden: Garden) -> Motion {
+  Motion {
+    air: air_of(garden.sky()),
+    moisture: F64(garden.bed.wetness(garden.sky())) / 100.0,
+    flesh: garden.patches.map(patch => F64(patch.flesh)),
+    leaves: garden.leaves.map(leaf => F64(leaf.size) / 100.0),
+  }
+}
+
+pub fn Motion.bulb(self) -> Bulb { Bulb(@flesh) }
+
+pub fn Motion.advance(edit self, garden: Garden, seconds: F64) {
+  goal = Motion(garden)
+  amount = 1.0 - (-6.0 * seconds).exp()
+  @time += seconds
+  @air = @air.toward(goal.air, amount)
+  @moisture = blend(@moisture, goal.moisture, amount)
+  ease_all(edit @flesh, goal.flesh, amount)
+  ease_all(edit @leaves, goal.leaves, amount)
+}
+
+fn Air.toward(self, goal: Air, amount: F64) -> Air {
+  Air {
+    sun_place: blend(@sun_place, goal.sun_place, amount),
+    heat: blend(@heat, goal.heat, amount),
+    cloud: blend(@cloud, goal.cloud, amount),
+    rain: blend(@rain, goal.rain, amount),
+  }
+}
+
+fn ease_all(edit values: [F64], goals: [F64], amount: F64) {
+  for at, goal in goals { values[at] = blend(values[at], goal, amount) }
+}

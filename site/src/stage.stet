@@ -1,0 +1,37 @@
+// The canvas, and the loop that paints it.
+import browser
+import ./picture/camera { Camera }
+import ./picture/motion { Motion }
+import ./picture/scene { draw_scene }
+import ./play
+
+var motion = Motion(play.garden)
+
+fn animate(canvas: HTMLCanvasElement) {
+  pen = canvas.get_context("2d") else return
+  var last_frame = await Window.next_frame()
+  loop {
+    now = await Window.next_frame()
+
+    // A hidden tab gets no frames, so the gap is limited.
+    @motion.advance(play.garden, min(now - last_frame, 250.0) / 1000.0)
+    last_frame = now
+    draw_scene(pen, fit(canvas), @motion)
+  }
+}
+
+// Gives the canvas a pixel for each of the screen's, up to two across.
+fn fit(canvas: HTMLCanvasElement) -> Camera {
+  density = min(window.device_pixel_ratio, 2.0)
+  width = (F64(canvas.client_width) * density).to_int_clamped(1, 8000)
+  height = (F64(canvas.client_height) * density).to_int_clamped(1, 8000)
+  if canvas.width != width { canvas.width = width }
+  if canvas.height != height { canvas.height = height }
+  Camera(F64(width), F64(height))
+}
+
+pub view Stage() {
+  <div class="stage">
+    <canvas role="img" aria-label="The garden" on.mount={await animate(element)}></canvas>
+  </div>
+}
