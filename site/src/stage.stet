@@ -16,7 +16,7 @@ fn animate(canvas: HTMLCanvasElement) {
     // A hidden tab gets no frames, so the gap is limited.
     @motion.advance(play.garden, min(now - last_frame, 250.0) / 1000.0)
     last_frame = now
-    draw_scene(pen, fit(canvas), @motion)
+    draw_scene(pen, fit(canvas), play.garden, @motion)
   }
 }
 
