@@ -1,0 +1,50 @@
+// Ways to open the page on a garden whose every number is known.
+import json
+import test_tabs { BrowserTab, css, open_blank_tab }
+
+// A saved game, which is written out by hand so that the tests don't lean on the rules. Unless a
+// test says otherwise, the turnip weighs 480 kg, and every patch grows 144 on a cloudy day, on top
+// of the 300 that its skin is already behind.
+pub data Plot {
+  day: Int = 20,
+  // The weather from today on. The rest of the summer is cloudy.
+  skies: List<Text> = [],
+  moisture: Int = 55,
+  flesh: Int = 10_000,
+  // The patches that can't stretch the usual 1000.
+  stretches: List<(Int, Int)> = [],
+  cracked: List<Int> = [],
+  sister_moisture: Int = 55,
+  ripeness: Int = 0,
+  // The kilos, cracks and helpers of each earlier year.
+  years: List<(Int, Int, Int)> = [],
+}
+
+fn Plot.patch_json(self, place: Int) -> Text {
+  stretch = @stretches.first_where(pair => pair.0 == place).map(pair => pair.1) else 1000
+  "\{\"flesh\":{@flesh},\"skin\":{@flesh - 300},\"stretch\":{stretch},\"is_cracked\":{@cracked.has(place)}}"
+}
+
+pub fn Plot.json(self) -> Text {
+  weather = List.filled_by(42, day => @skies.get(day - @day) else "cloudy")
+  leaves = List.filled_by(12, _ => "\{\"size\":100,\"vigor\":100}")
+  patches = List.filled_by(12, place => @patch_json(place))
+  years = @years.map(year => "\{\"kilos\":{year.0},\"cracks\":{year.1},\"helpers\":{year.2}}")
+  """
+    \{"chores":[],"rope":null,"earlier_years":[{years.join(",")}],"morning":\{
+    "seed":\{},"day":{@day},"weather":{json.encode(weather)},
+    "bed":\{"moisture":{@moisture},"usual":{@moisture}},
+    "leaves":[{leaves.join(",")}],"patches":[{patches.join(",")}],
+    "sister":\{"moisture":{@sister_moisture},"ripeness":{@ripeness}}}}
+    """
+}
+
+pub fn open_plot(plot: Plot) -> BrowserTab {
+  tab = open_blank_tab()
+  tab.set_frame_rate(5)
+  tab.store(:local, "turnip", plot.json())
+  tab.visit("/")
+  tab
+}
+
+pub fn text_of(tab: BrowserTab, selector: Str) -> Text { tab.texts(css(selector)).join(" | ") }
