@@ -32,3 +32,34 @@ body { background: var(--paper) }
 .stage canvas { position: absolute; inset: 0; width: 100%; height: 100% }
 
 .panel { grid-area: panel; display: flex; flex-direction: column; gap: 0.75rem; min-height: 0 }
+
+.leaflet { padding: 0.75rem 0.9rem; border: 1px solid var(--rule); border-radius: 16px; background: var(--leaflet) }
+.leaflet h2 { display: flex; align-items: center; justify-content: space-between; gap: 0.5rem; margin: 0 0 0.5rem; font-size: 1.1rem }
+.leaflet h2 small { font: 0.8rem var(--font-sans); letter-spacing: 0; color: var(--muted-foreground) }
+
+.figures { display: grid; grid-template-columns: 1.4fr 1fr 0.8fr; gap: 0.5rem; margin: 0; padding: 0.2rem 0.9rem }
+.figures dt { font-size: 0.8rem; color: var(--muted-foreground) }
+.figures dd { margin: 0; font: bold 1.75rem/1.15 var(--font-heading); white-space: nowrap }
+.figures .weight { color: var(--primary-text) }
+
+/* The colors of strain match the ring on the canvas. */
+.is-easy { --strain: #4fc3a1 }
+.is-taut { --strain: #ffb627 }
+.is-splitting { --strain: #f0524c }
+
+.bars { position: relative; display: grid; grid-template-columns: repeat(12, 1fr); gap: 3px; height: clamp(3.75rem, 13vh, 8rem) }
+.bars::after { content: ""; position: absolute; inset: 20% 0 auto; border-top: 2px dashed #b81d18; pointer-events: none }
+.bar { position: relative; min-width: 0; height: 100%; padding: 0; overflow: hidden; border-radius: 6px; background: #f0e5cc }
+.bar i { position: absolute; inset: auto 0 0; background: var(--strain); transition: height 0.2s }
+.bar span { position: absolute; inset: auto 0 2px; font-size: 0.7rem; font-weight: 600; text-align: center; color: #24160f }
+.bar.is-cracked { background: repeating-linear-gradient(135deg, #d9d0c4 0 4px, #eee6d8 4px 8px) }
+.bar[aria-pressed="true"] { outline: 2px solid #33231b; outline-offset: 0 }
+.bar:focus-visible { outline: 3px solid var(--primary) }
+.bar-legend { display: flex; justify-content: space-between; margin-top: 0.2rem; font-size: 0.72rem; color: var(--muted-foreground) }
+
+.closeup { display: flex; align-items: center; justify-content: space-between; gap: 0.5rem; min-height: 2.9rem; margin-top: 0.3rem }
+.closeup small { display: block; color: var(--muted-foreground) }
+
+.pace { display: flex; gap: 0.5rem }
+.big { flex: 1; min-height: 3rem; font-size: 1.05rem; font-weight: 600 }
+.big.alarming { background: #b81d18 }

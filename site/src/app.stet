@@ -1,3 +1,4 @@
+import ./panel/summer { SummerPanel }
 import ./play
 import ./rules/weather { summer_days }
 import ./stage { Stage }
@@ -12,7 +13,7 @@ view Page() {
     </header>
     <Stage/>
     <aside class="panel">
-      <button class="primary" on.click={play.pass_day()}>"Next day"</button>
+      <SummerPanel/>
     </aside>
   </main>
 }

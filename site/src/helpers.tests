@@ -48,3 +48,16 @@ pub fn open_plot(plot: Plot) -> BrowserTab {
 }
 
 pub fn text_of(tab: BrowserTab, selector: Str) -> Text { tab.texts(css(selector)).join(" | ") }
+
+// Where a point of the stage is on the canvas, in the summer. The turnip's middle is the origin.
+pub fn on_canvas(tab: BrowserTab, x: F64, y: F64) -> (F64, F64) {
+  box = tab.bounding_box(css("canvas"))
+  scale = min(box.width / 740.0, box.height / 700.0)
+  (box.width / 2.0 + x * scale, box.height * 0.63 + y * scale)
+}
+
+pub fn color_on_stage(tab: BrowserTab, x: F64, y: F64) -> (Int, Int, Int) {
+  (across, down) = on_canvas(tab, x, y)
+  color = tab.color_at(css("canvas"), across, down)
+  (color.r, color.g, color.b)
+}

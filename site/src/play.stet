@@ -1,12 +1,38 @@
 // The game that's being played, and what the player can do to it.
 import storage
 import ./rules/game { Game }
+import ./rules/outline { Place }
+import ./rules/reading { most_strained, places_that_are, readings_of }
+
+const time_to_notice = 800ms
 
 var first_game = Game(new_luck())
 live saved = storage.slot("turnip", @first_game)
 
 pub live game = @saved.value
 pub live garden = @game.garden()
+pub live readings = readings_of(@garden)
+pub live splits = places_that_are(@readings, :splitting)
+
+// The patch that the panel describes. It's the most strained, until the player picks another.
+var chosen: Place? = none
+pub live focus: Place = @chosen else most_strained(@readings)?.place else 0
+
+// A warning has to have been on the screen for a moment before the day can pass. Otherwise a
+// double click could open a crack that nobody saw coming.
+data Warning { year: Int, day: Int, places: List<Place> }
+live warning = Warning { year: @game.year(), day: @garden.day, places: @splits }
+var noticed: Warning? = none
+pub live can_pass_day = @game.is_growing() and (@splits.is_empty() or @noticed == @warning)
+
+task notice_warning {
+  restart on @warning
+
+  @noticed = none
+  _ = await Window.next_frame()
+  await sleep(time_to_notice)
+  @noticed = @warning
+}
 
 fn new_luck() -> u32 { u32(Random.below(1_000_000_000)) }
 
@@ -19,4 +45,10 @@ fn make_move(move: fn(edit Game)) {
   @saved.change(newest => if newest == shown { newest = copy next })
 }
 
-pub fn pass_day() { make_move(game => game.pass_day()) }
+pub fn choose(place: Place) { @chosen = place }
+
+pub fn pass_day() {
+  if not @can_pass_day { return }
+  make_move(game => game.pass_day())
+  @chosen = none
+}

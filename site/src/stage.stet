@@ -2,10 +2,11 @@
 import browser
 import ./picture/camera { Camera }
 import ./picture/motion { Motion }
-import ./picture/scene { draw_scene }
+import ./picture/scene { Scene, draw_scene }
 import ./play
 
 var motion = Motion(play.garden)
+live scene = Scene { garden: play.garden, readings: play.readings, focus: play.focus }
 
 fn animate(canvas: HTMLCanvasElement) {
   pen = canvas.get_context("2d") else return
@@ -16,7 +17,7 @@ fn animate(canvas: HTMLCanvasElement) {
     // A hidden tab gets no frames, so the gap is limited.
     @motion.advance(play.garden, min(now - last_frame, 250.0) / 1000.0)
     last_frame = now
-    draw_scene(pen, fit(canvas), play.garden, @motion)
+    draw_scene(pen, fit(canvas), @scene, @motion)
   }
 }
 

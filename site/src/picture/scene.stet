@@ -2,23 +2,35 @@
 import browser
 import ./camera { Camera }
 import ./foliage { draw_foliage }
+import ./gauge { draw_gauges }
 import ./land { draw_countryside, draw_soil }
 import ./motion { Motion }
 import ./pen { Pen }
 import ./sky { draw_rain, draw_sky }
-import ./turnip { draw_turnip }
+import ./turnip { Mood, draw_turnip }
 import ../rules/garden { Garden }
+import ../rules/outline { Place }
+import ../rules/reading { Reading }
 
-pub fn draw_scene(pen: Pen, camera: Camera, garden: Garden, motion: Motion) {
+// The facts that a frame shows.
+pub data Scene { garden: Garden, readings: List<Reading>, focus: Place }
+
+pub fn draw_scene(pen: Pen, camera: Camera, scene: Scene, motion: Motion) {
   pen.set_transform(camera.scale, 0, 0, camera.scale, camera.origin.x, camera.origin.y)
   pen.line_cap = :round
   pen.line_join = :round
   frame = camera.frame()
+  bulb = motion.bulb()
   draw_sky(pen, frame, motion.air, motion.time)
   draw_countryside(pen, frame, motion)
   draw_soil(pen, frame, motion)
-  bulb = motion.bulb()
   draw_foliage(pen, bulb, motion)
-  draw_turnip(pen, bulb, garden, :content, motion.time)
+  draw_turnip(pen, bulb, scene.garden, scene.mood(), motion.time)
   draw_rain(pen, frame, motion.air, motion.time)
+  draw_gauges(pen, bulb, scene.readings, scene.focus, motion.time)
+}
+
+fn Scene.mood(self) -> Mood {
+  if @readings.any(reading => reading.alarm == :splitting) { return :alarmed }
+  if @readings.any(reading => reading.alarm == :taut) { :uneasy } else { :content }
 }

@@ -1,0 +1,36 @@
+// The panel beside the picture, while the turnip is growing.
+import icons { Icon }
+import ../play
+import ../words { in_kilos }
+import ./skin { SkinCard }
+
+pub view SummerPanel() {
+  <Figures/>
+  <SkinCard/>
+  <Pace/>
+}
+
+view Figures() {
+  live wetness = play.garden.bed.wetness(play.garden.sky())
+
+  <dl class="figures">
+    <div><dt>"Weight"</dt><dd class="weight">{in_kilos(play.garden.kilos())}</dd></div>
+    <div><dt>"Soil water"</dt><dd class="wetness">"{@wetness}%"</dd></div>
+    <div><dt>"Cracks"</dt><dd class="cracks">{play.garden.cracks()}</dd></div>
+  </dl>
+}
+
+view Pace() {
+  <div class="pace">
+    // The button isn't disabled during a warning's pause, since it would lose the focus.
+    <button
+      class="big primary"
+      class.alarming={not play.splits.is_empty()}
+      aria-disabled={not play.can_pass_day}
+      on.click={play.pass_day()}
+    >
+      if play.splits.is_empty() { "Next day" } else { "Let it split" }
+      <Icon name={icons.arrow_right}/>
+    </button>
+  </div>
+}

@@ -1,0 +1,63 @@
+// The ring of gauges round the outline. Each fills outward, and its outer edge is the skin's limit.
+import browser
+import ./bulb { Bulb, angle_of, patch_angle }
+import ./pen { Pen, ink, line, place_at, shape }
+import ../rules/outline { Place }
+import ../rules/reading { Alarm, Reading }
+
+const ring_start = 6.0
+const ring_width = 26.0
+pub const ring_end = ring_start + ring_width
+
+table color_of(alarm: Alarm) -> Str {
+  :easy      => "#4fc3a1"
+  :taut      => "#ffb627"
+  :splitting => "#e5302a"
+  :cracked   => "#8a7f78"
+}
+
+pub fn draw_gauges(pen: Pen, bulb: Bulb, readings: [Reading], focus: Place, time: F64) {
+  for reading in readings { draw_gauge(pen, bulb, reading, time) }
+  line(pen, ink, 6.0, band(bulb, focus, 1.0))
+  line(pen, "#fff", 3.0, band(bulb, focus, 1.0))
+  for reading in readings {
+    if reading.alarm == :splitting or (reading.place == focus and reading.alarm != :cracked) {
+      draw_tag(pen, bulb, reading)
+    }
+  }
+}
+
+fn draw_gauge(pen: Pen, bulb: Bulb, reading: Reading, time: F64) {
+  track = band(bulb, reading.place, 1.0)
+  if reading.alarm == :cracked {
+    shape(pen, "{color_of(reading.alarm)}70", track)
+    return
+  }
+
+  throb = if reading.alarm == :splitting { 0.12 + 0.08 * (time * 7.0).sin() } else { 0.0 }
+  fullness = F64(min(reading.percent, 125)) / 100.0 + throb
+  shape(pen, "#fffaeec0", track)
+  shape(pen, color_of(reading.alarm), band(bulb, reading.place, fullness))
+  line(pen, "#33231b90", 1.2, track)
+}
+
+fn band(bulb: Bulb, place: Place, fullness: F64) -> Text {
+  from = (F64(place) + 0.06) * patch_angle
+  to = (F64(place) + 0.94) * patch_angle
+  inner = bulb.arc(from, to, outside: ring_start)
+  outer = bulb.arc(to, from, outside: ring_start + ring_width * fullness)
+  "M{inner}{outer}z"
+}
+
+fn draw_tag(pen: Pen, bulb: Bulb, reading: Reading) {
+  at = bulb.edge(angle_of(reading.place), outside: ring_end + 30.0)
+  place_at(pen, at.x, at.y, 1.0, 0.0, () => {
+    plate = "M-15 -12 h30 a12 12 0 0 1 0 24 h-30 a12 12 0 0 1 0 -24z"
+    shape(pen, if reading.alarm == :splitting { "#b81d18" } else { ink }, plate)
+    line(pen, "#fff", 1.5, plate)
+    pen.fill_style = "#fff"
+    pen.font = "bold 16px system-ui, sans-serif"
+    pen.text_align = :center
+    pen.fill_text("{reading.percent}%", 0, 5.5)
+  })
+}

@@ -1,0 +1,32 @@
+import test_tabs { wait }
+import ./helpers { Plot, color_on_stage, open_plot }
+
+with test_tabs
+
+const green = (0x4f, 0xc3, 0xa1)
+const amber = (0xff, 0xb6, 0x27)
+const red = (0xe5, 0x30, 0x2a)
+
+// The turnip of a Plot has a radius of 152. Its shoulders are 150 from the middle, at 45 degrees,
+// and their gauges run from 156 to 182.
+fn shoulder(side: F64, distance: F64) -> (F64, F64) { (side * distance * 0.707, -distance * 0.707) }
+
+test "the ring shows each patch's strain beside that patch, filled as far as the strain goes" {
+  tab = open_plot(Plot { stretches: [(1, 437), (9, 500)] })
+  wait(1s)
+  (left_x, left_y) = shoulder(-1.0, 177.0)
+  expect color_on_stage(tab, left_x, left_y) == red
+  (low_x, low_y) = shoulder(1.0, 164.0)
+  expect color_on_stage(tab, low_x, low_y) == green
+  (high_x, high_y) = shoulder(1.0, 171.0)
+  expect color_on_stage(tab, high_x, high_y) != green
+  expect color_on_stage(tab, 176.0, -47.0) == amber
+}
+
+test "a crack is drawn on the patch that split, and not across from it" {
+  tab = open_plot(Plot { cracked: [1] })
+  wait(1s)
+  gash = (0x4a, 0x24, 0x18)
+  expect color_on_stage(tab, -101.0, -101.0) == gash
+  expect color_on_stage(tab, 101.0, -101.0) != gash
+}
