@@ -63,3 +63,22 @@ body { background: var(--paper) }
 .pace { display: flex; gap: 0.5rem }
 .big { flex: 1; min-height: 3rem; font-size: 1.05rem; font-weight: 600 }
 .big.alarming { background: #b81d18 }
+
+.chores-left { flex: 1 }
+.chores { display: grid; grid-template-columns: 1fr 1fr; gap: 0.4rem }
+.chore { justify-content: flex-start; gap: 0.5rem; height: auto; min-height: 2.9rem; padding: 0.3rem 0.3rem 0.3rem 0.6rem; text-align: start; line-height: 1.2 }
+.chore svg { flex: none; width: 1.3rem; height: 1.3rem; color: var(--primary-text) }
+.chore small { display: block; font-size: 0.72rem; font-weight: 400; color: var(--muted-foreground) }
+
+.forecast { display: grid; grid-template-columns: repeat(6, minmax(0, 4.6rem)); gap: 0.3rem; margin: 0; padding: 0; list-style: none }
+.forecast li { display: grid; justify-items: center; gap: 1px; margin: 0; padding: 0.25rem 0; border-radius: 10px; font-size: 0.75rem; line-height: 1.2; background: #e9e5da }
+.forecast small { font-size: 0.68rem; opacity: 0.8 }
+.forecast svg { width: 1.3rem; height: 1.3rem }
+.forecast .today { outline: 2px solid #33231b; font-weight: 600 }
+.forecast .sky-morning_sun { background: linear-gradient(90deg, #ffd964, #fdf3d0 75%) }
+.forecast .sky-evening_sun { background: linear-gradient(270deg, #ffd964, #fdf3d0 75%) }
+.forecast .sky-morning_sun svg { translate: -0.8rem }
+.forecast .sky-evening_sun svg { translate: 0.8rem }
+.forecast .sky-scorcher { background: #ffae5e }
+.forecast .sky-shower { background: #c9e0ee }
+.forecast .sky-downpour { background: #3d5478; color: #fff }

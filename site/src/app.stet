@@ -1,3 +1,4 @@
+import ./forecast { Forecast }
 import ./panel/summer { SummerPanel }
 import ./play
 import ./rules/weather { summer_days }
@@ -10,6 +11,7 @@ view Page() {
         <h1>"The Enormous Turnip"</h1>
         <p class="date">"Day {play.garden.day + 1} of {summer_days}"</p>
       </hgroup>
+      <Forecast/>
     </header>
     <Stage/>
     <aside class="panel">

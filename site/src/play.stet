@@ -1,5 +1,6 @@
 // The game that's being played, and what the player can do to it.
 import storage
+import ./rules/chore { Chore }
 import ./rules/game { Game }
 import ./rules/outline { Place }
 import ./rules/reading { most_strained, places_that_are, readings_of }
@@ -46,6 +47,18 @@ fn make_move(move: fn(edit Game)) {
 }
 
 pub fn choose(place: Place) { @chosen = place }
+
+pub fn do_chore(chore: Chore) {
+  if not @game.can_do(chore) { return }
+  make_move(game => game.do_chore(chore))
+
+  // The thinned patch stays in view to show what good it did, unless another needs saving.
+  if chore is :thin(place) {
+    @chosen = if @splits.is_empty() { place } else { none }
+  }
+}
+
+pub fn undo_chore() { make_move(game => game.undo_chore()) }
 
 pub fn pass_day() {
   if not @can_pass_day { return }

@@ -1,4 +1,5 @@
 // The strain on every patch, and a closer look at one of them.
+import icons { Icon }
 import ../play
 import ../rules/garden { Garden }
 import ../rules/outline { Place, name_of, side_of }
@@ -23,6 +24,12 @@ pub view SkinCard() {
         <strong>{summary(play.readings[play.focus])}</strong>
         <small>{condition(play.garden, play.focus)}</small>
       </div>
+      <button
+        disabled={not play.game.can_do(:thin(play.focus))}
+        on.click={play.do_chore(:thin(play.focus))}
+      >
+        <Icon name={icons.scissors}/>"Thin its leaf"
+      </button>
     </div>
   </section>
 }

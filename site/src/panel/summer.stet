@@ -2,11 +2,13 @@
 import icons { Icon }
 import ../play
 import ../words { in_kilos }
+import ./chores { ChoreCard }
 import ./skin { SkinCard }
 
 pub view SummerPanel() {
   <Figures/>
   <SkinCard/>
+  <ChoreCard/>
   <Pace/>
 }
 

@@ -34,6 +34,8 @@ pub fn Bed.is_buried(self, place: Place) -> Bool {
 // How wet the soil gets today, once any rain has fallen.
 pub fn Bed.wetness(self, sky: Sky) -> Moisture { min(@moisture + sky.rain, 100) }
 
+pub fn Bed.is_dry(self, sky: Sky) -> Bool { @wetness(sky) < dry_below }
+
 // How much wetter the soil is today than the roots are ready for. They gulp all of it.
 pub fn Bed.soaking(self, sky: Sky) -> Moisture { max(@wetness(sky) - @usual - 15, 0) }
 

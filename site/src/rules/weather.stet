@@ -8,13 +8,13 @@ pub type Side = left | right
 pub Side is Json
 
 // Rain and drying are in points of the soil's moisture, which runs from 0 to 100.
-pub table Sky | label: Str         | rain: Int | drying: Int {
-  cloudy      | "Cloudy"           | 0         | 5
-  morning_sun | "Sun on the left"  | 0         | 10
-  evening_sun | "Sun on the right" | 0         | 10
-  scorcher    | "Scorcher"         | 0         | 18
-  shower      | "Shower"           | 16        | 4
-  downpour    | "Downpour"         | 55        | 4
+pub table Sky | label: Str  | rain: Int | drying: Int {
+  cloudy      | "Cloudy"    | 0         | 5
+  morning_sun | "Sun left"  | 0         | 10
+  evening_sun | "Sun right" | 0         | 10
+  scorcher    | "Scorcher"  | 0         | 18
+  shower      | "Shower"    | 16        | 4
+  downpour    | "Downpour"  | 55        | 4
 }
 
 pub Sky is Json
