@@ -30,3 +30,14 @@ test "a crack is drawn on the patch that split, and not across from it" {
   expect color_on_stage(tab, -101.0, -101.0) == gash
   expect color_on_stage(tab, 101.0, -101.0) != gash
 }
+
+test "soil is heaped on the side that was asked for" {
+  tab = open_plot(Plot {})
+  wait(1s)
+  (left, right) = (color_on_stage(tab, -205.0, -24.0), color_on_stage(tab, 205.0, -24.0))
+  tab.click("Heap left")
+  wait(2s)
+  soil = (125, 91, 61)
+  expect left != soil and color_on_stage(tab, -205.0, -24.0) == soil
+  expect color_on_stage(tab, 205.0, -24.0) == right
+}

@@ -3,7 +3,7 @@
 import ./bulb { Bulb }
 import ./geometry { blend }
 import ../rules/garden { Garden }
-import ../rules/weather { Sky }
+import ../rules/weather { Side, Sky }
 
 // The sun's place runs from -1 on the left to 1 on the right. The rest run from 0 to 1.
 pub data Air { sun_place: F64, heat: F64, cloud: F64, rain: F64 }
@@ -24,6 +24,10 @@ pub data Motion {
   moisture: F64,
   flesh: List<F64>,
   leaves: List<F64>,
+  // These two have the left side, and then the right.
+  heaps: List<F64>,
+  parasols: List<F64>,
+  ripeness: F64,
 }
 
 pub fn Motion.new(garden: Garden) -> Motion {
@@ -32,6 +36,9 @@ pub fn Motion.new(garden: Garden) -> Motion {
     moisture: F64(garden.bed.wetness(garden.sky())) / 100.0,
     flesh: garden.patches.map(patch => F64(patch.flesh)),
     leaves: garden.leaves.map(leaf => F64(leaf.size) / 100.0),
+    heaps: Side.all.map(side => F64(garden.bed.shelter(side).heap)),
+    parasols: Side.all.map(side => if garden.bed.shelter(side).is_shaded { 1.0 } else { 0.0 }),
+    ripeness: F64(garden.sister.ripeness),
   }
 }
 
@@ -45,6 +52,9 @@ pub fn Motion.advance(edit self, garden: Garden, seconds: F64) {
   @moisture = blend(@moisture, goal.moisture, amount)
   ease_all(edit @flesh, goal.flesh, amount)
   ease_all(edit @leaves, goal.leaves, amount)
+  ease_all(edit @heaps, goal.heaps, amount)
+  ease_all(edit @parasols, goal.parasols, amount)
+  @ripeness = blend(@ripeness, goal.ripeness, amount)
 }
 
 fn Air.toward(self, goal: Air, amount: F64) -> Air {

@@ -6,11 +6,14 @@ import ./gauge { draw_gauges }
 import ./land { draw_countryside, draw_soil }
 import ./motion { Motion }
 import ./pen { Pen }
+import ./shelter { draw_mound, draw_parasol }
+import ./sister_plant { draw_sister }
 import ./sky { draw_rain, draw_sky }
 import ./turnip { Mood, draw_turnip }
 import ../rules/garden { Garden }
 import ../rules/outline { Place }
 import ../rules/reading { Reading }
+import ../rules/weather { Side }
 
 // The facts that a frame shows.
 pub data Scene { garden: Garden, readings: List<Reading>, focus: Place }
@@ -24,6 +27,13 @@ pub fn draw_scene(pen: Pen, camera: Camera, scene: Scene, motion: Motion) {
   draw_sky(pen, frame, motion.air, motion.time)
   draw_countryside(pen, frame, motion)
   draw_soil(pen, frame, motion)
+  for at, side in Side.all {
+    draw_parasol(pen, bulb, side, motion.parasols[at], motion.time)
+    draw_mound(pen, bulb, side, motion.heaps[at], motion.moisture)
+  }
+
+  is_thirsty = scene.garden.sister.is_thirsty(scene.garden.sky())
+  draw_sister(pen, bulb, motion.ripeness, is_thirsty, motion.time)
   draw_foliage(pen, bulb, motion)
   draw_turnip(pen, bulb, scene.garden, scene.mood(), motion.time)
   draw_rain(pen, frame, motion.air, motion.time)
