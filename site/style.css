@@ -9,6 +9,7 @@
   --leaflet: #fffaee;
   --rule: #e0d0ae;
   --radius: 12px;
+  --secondary: #f3e7cd;
   --font-heading: "Iowan Old Style", "Palatino Linotype", Palatino, Georgia, serif;
 }
 
@@ -82,3 +83,8 @@ body { background: var(--paper) }
 .forecast .sky-scorcher { background: #ffae5e }
 .forecast .sky-shower { background: #c9e0ee }
 .forecast .sky-downpour { background: #3d5478; color: #fff }
+
+.speech { grid-area: advice; display: flex; align-items: center; gap: 0.8rem; min-height: 3.6rem; margin: 0; padding: 0.3rem 1rem; border: 1px solid var(--rule); border-radius: 16px; background: var(--leaflet); font: 1.1rem/1.25 var(--font-heading) }
+.speech strong { flex: none; color: var(--primary-text) }
+.speech span { font-style: italic }
+.speech.alarming { border-color: #b81d18; background: #ffe9e2 }

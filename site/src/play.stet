@@ -8,7 +8,7 @@ import ./rules/reading { most_strained, places_that_are, readings_of }
 const time_to_notice = 800ms
 
 var first_game = Game(new_luck())
-live saved = storage.slot("turnip", @first_game)
+live saved = storage.slot("turnip", @first_game, on.outside_change: forget_the_day())
 
 pub live game = @saved.value
 pub live garden = @game.garden()
@@ -18,6 +18,9 @@ pub live splits = places_that_are(@readings, :splitting)
 // The patch that the panel describes. It's the most strained, until the player picks another.
 var chosen: Place? = none
 pub live focus: Place = @chosen else most_strained(@readings)?.place else 0
+
+// The cracks that opened last night.
+pub var fresh_cracks: List<Place> = []
 
 // A warning has to have been on the screen for a moment before the day can pass. Otherwise a
 // double click could open a crack that nobody saw coming.
@@ -38,19 +41,27 @@ task notice_warning {
 fn new_luck() -> u32 { u32(Random.below(1_000_000_000)) }
 
 // A move is meant for the garden that's on the screen. If another tab has played on, and this one
-// hasn't heard yet, the move is dropped and the tab catches up.
-fn make_move(move: fn(edit Game)) {
+// hasn't heard yet, the move is dropped and the tab catches up. Returns whether it was made.
+fn make_move(move: fn(edit Game)) -> Bool {
   shown = copy @game
   var next = copy @game
   move(edit next)
-  @saved.change(newest => if newest == shown { newest = copy next })
+  @saved.change(newest => {
+    is_current = newest == shown
+    if is_current { newest = copy next }
+    is_current
+  })
+}
+
+fn forget_the_day() {
+  @chosen = none
+  @fresh_cracks = []
 }
 
 pub fn choose(place: Place) { @chosen = place }
 
 pub fn do_chore(chore: Chore) {
-  if not @game.can_do(chore) { return }
-  make_move(game => game.do_chore(chore))
+  if not (@game.can_do(chore) and make_move(game => game.do_chore(chore))) { return }
 
   // The thinned patch stays in view to show what good it did, unless another needs saving.
   if chore is :thin(place) {
@@ -58,10 +69,12 @@ pub fn do_chore(chore: Chore) {
   }
 }
 
-pub fn undo_chore() { make_move(game => game.undo_chore()) }
+pub fn undo_chore() { _ = make_move(game => game.undo_chore()) }
 
 pub fn pass_day() {
   if not @can_pass_day { return }
-  make_move(game => game.pass_day())
+  splits_tonight = copy @splits
+  if not make_move(game => game.pass_day()) { return }
+  @fresh_cracks = splits_tonight
   @chosen = none
 }

@@ -29,6 +29,7 @@ test "only the patch that was shown above 100% splits" {
   wait(2s)
   tab.click("Let it split")
   expect tab.count(css(".bar.is-cracked")) == 1 and tab.is_visible("Left shoulder: cracked")
+  expect text_of(tab, ".speech span").starts_with("Crack! There goes the left shoulder.")
 
   // Eleven and a half patches of twelve are left, at 1.014 times the size.
   expect text_of(tab, ".weight") == "479 kg" and text_of(tab, ".cracks") == "1"
