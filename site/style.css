@@ -88,3 +88,29 @@ body { background: var(--paper) }
 .speech strong { flex: none; color: var(--primary-text) }
 .speech span { font-style: italic }
 .speech.alarming { border-color: #b81d18; background: #ffe9e2 }
+
+.panel > footer { display: flex; flex-wrap: wrap; justify-content: space-between; margin-top: auto }
+.ambition { gap: 0.3rem; padding: 0 0.9rem; font-size: 0.85rem; font-weight: 400; color: var(--muted-foreground) }
+
+.figures.pulling { grid-template-columns: repeat(3, auto); justify-content: space-between }
+.figures.pulling dd { font-size: 1.45rem; line-height: 1.4 }
+
+.rope { display: flex; flex-direction: column; min-height: 7rem }
+.rope h2 { flex-wrap: wrap; gap: 0 }
+.rope ol { margin: 0; padding: 0; overflow-y: auto; counter-reset: helper; list-style: none }
+.rope li { display: grid; grid-template-columns: 1.6rem 1fr auto; margin: 0; padding: 0.15rem 0; counter-increment: helper; font-variant-numeric: tabular-nums }
+.rope li::before { content: counter(helper); color: var(--muted-foreground) }
+.rope li:last-child { font-weight: 600; color: var(--primary-text) }
+
+.verdict { display: flex; align-items: center; gap: 0.9rem; outline: none }
+.verdict h2 { margin: 0; font: bold 1.45rem var(--font-heading) }
+.rosette { display: grid; flex: none; place-items: center; width: 4rem; height: 4rem; border: 5px dotted var(--leaflet); border-radius: 50%; color: #fff; background: #5c9a43 }
+.rosette svg { width: 2.1rem; height: 2.1rem }
+.prize-thanks { background: #8a7f78 }
+.prize-third { background: #c9861a }
+.prize-second { background: #2f6fae }
+.prize-first { background: #c8302a }
+.prize-champion, .prize-legend { background: #86307f }
+
+.next-seed { display: grid; gap: 0.4rem }
+.next-seed h2 { margin: 0 }

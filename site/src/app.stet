@@ -1,33 +1,37 @@
-import ./advice { advice_on }
+import widgets/dialog
 import ./forecast { Forecast }
+import ./panel/harvest { HarvestPanel }
 import ./panel/summer { SummerPanel }
 import ./play
-import ./rules/chore { chores_a_day }
 import ./rules/weather { summer_days }
+import ./speech { Speech }
 import ./stage { Stage }
 
 view Page() {
+  live day = if play.game.is_growing() {
+    "Day {play.garden.day + 1} of {summer_days}"
+  } else {
+    "Harvest day"
+  }
+
   <main class="game">
     <header class="masthead">
       <hgroup>
         <h1>"The Enormous Turnip"</h1>
-        <p class="date">"Day {play.garden.day + 1} of {summer_days}"</p>
+        <p>"Year {play.game.year()} · " <span class="date">{@day}</span></p>
       </hgroup>
-      <Forecast/>
+      if play.game.is_growing() { <Forecast/> }
     </header>
     <Stage/>
     <Speech/>
     <aside class="panel">
-      <SummerPanel/>
+      if play.game.rope is some(rope) { <HarvestPanel rope={rope}/> } else { <SummerPanel/> }
+      <footer>
+        if play.game.is_growing() {
+          <button class="ghost small" on.click={play.harvest_early()}>"Harvest early"</button>
+        }
+      </footer>
     </aside>
+    <dialog.ConfirmDialog/>
   </main>
-}
-
-view Speech() {
-  live has_time = play.game.chores.size < chores_a_day
-
-  <p class="speech" class.alarming={not play.splits.is_empty()} role="status">
-    <strong>"Grandpa"</strong>
-    <span>{advice_on(play.garden, @has_time, play.fresh_cracks)}</span>
-  </p>
 }

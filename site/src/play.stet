@@ -1,11 +1,14 @@
 // The game that's being played, and what the player can do to it.
 import storage
+import widgets/dialog
 import ./rules/chore { Chore }
 import ./rules/game { Game }
 import ./rules/outline { Place }
 import ./rules/reading { most_strained, places_that_are, readings_of }
+import ./rules/sister { Virtue }
 
 const time_to_notice = 800ms
+pub const heave_time = 1400ms
 
 var first_game = Game(new_luck())
 live saved = storage.slot("turnip", @first_game, on.outside_change: forget_the_day())
@@ -13,7 +16,15 @@ live saved = storage.slot("turnip", @first_game, on.outside_change: forget_the_d
 pub live game = @saved.value
 pub live garden = @game.garden()
 pub live readings = readings_of(@garden)
-pub live splits = places_that_are(@readings, :splitting)
+
+pub live splits: List<Place> = if @game.is_growing() {
+  places_that_are(@readings, :splitting)
+} else {
+  []
+}
+
+// The result is kept back until the last helper has finished heaving.
+pub live harvest = if call_helper.running { none } else { @game.harvest() }
 
 // The patch that the panel describes. It's the most strained, until the player picks another.
 var chosen: Place? = none
@@ -77,4 +88,38 @@ pub fn pass_day() {
   if not make_move(game => game.pass_day()) { return }
   @fresh_cracks = splits_tonight
   @chosen = none
+}
+
+pub fn begin_harvest() {
+  if make_move(game => game.begin_harvest()) { Window.focus("onward") }
+}
+
+pub action harvest_early() {
+  skip if running
+
+  year = @game.year()
+  detail = "It won't grow any more, and there's no putting it back."
+  is_sure = await dialog.confirm(
+    "Pull it up before the summer's over?",
+    detail: detail,
+    accept: "Fetch the rope",
+    decline: "Keep growing",
+  )
+  if is_sure and @game.year() == year { begin_harvest() }
+}
+
+pub action call_helper() {
+  skip if running
+
+  if @game.rope is none or @game.harvest() is not none { return }
+  if not make_move(game => game.call_helper()) { return }
+  await sleep(heave_time)
+  if @game.harvest() is not none { Window.focus("verdict") }
+}
+
+pub fn sow(virtue: Virtue) {
+  luck = new_luck()
+  _ = make_move(game => game.sow(virtue, luck))
+  forget_the_day()
+  Window.focus("onward")
 }

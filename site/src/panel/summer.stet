@@ -1,6 +1,7 @@
 // The panel beside the picture, while the turnip is growing.
 import icons { Icon }
 import ../play
+import ../rules/prize { next_prize }
 import ../words { in_kilos }
 import ./chores { ChoreCard }
 import ./skin { SkinCard }
@@ -9,7 +10,16 @@ pub view SummerPanel() {
   <Figures/>
   <SkinCard/>
   <ChoreCard/>
-  <Pace/>
+  if play.garden.is_over() {
+    <div class="pace">
+      <button id="onward" class="big primary" on.click={play.begin_harvest()}>
+        "Fetch the rope"
+      </button>
+    </div>
+  } else {
+    <Pace/>
+  }
+  <Ambition kilos={play.garden.kilos()}/>
 }
 
 view Figures() {
@@ -26,6 +36,7 @@ view Pace() {
   <div class="pace">
     // The button isn't disabled during a warning's pause, since it would lose the focus.
     <button
+      id="onward"
       class="big primary"
       class.alarming={not play.splits.is_empty()}
       aria-disabled={not play.can_pass_day}
@@ -35,4 +46,13 @@ view Pace() {
       <Icon name={icons.arrow_right}/>
     </button>
   </div>
+}
+
+view Ambition(kilos: Int) {
+  prize = next_prize(kilos) else return
+
+  <label class="ambition">
+    <span>"Next: {prize.label} at {in_kilos(prize.kilos)}"</span>
+    <progress value={kilos} max={prize.kilos}></progress>
+  </label>
 }

@@ -1,0 +1,69 @@
+import test_tabs { BrowserTab, css, wait }
+import ../helpers { Plot, open_plot, text_of }
+
+with test_tabs
+
+fn call_helpers(tab: BrowserTab, count: Int) {
+  for _ in 0..count {
+    tab.click(css("#onward"))
+    wait(1500ms)
+  }
+}
+
+test "the turnip comes out with the first helper who brings the pull up to its weight and grip" {
+  tab = open_plot(Plot { day: 42 })
+  tab.click("Fetch the rope")
+
+  // It weighs 480 and the grip is 116. Nine helpers pull 570, and the tenth brings that to 625.
+  call_helpers(tab, 9)
+  expect text_of(tab, ".figures dd") == "480 kg | ? | 570 kg"
+  expect tab.is_visible("They pulled and pulled, but the turnip would not come out.")
+  tab.click("Call Pasha")
+  expect tab.is_visible("Has anyone tried a spade?") and not tab.is_visible(css(".verdict"))
+  wait(1500ms)
+  expect text_of(tab, ".figures dd") == "480 kg | 116 kg | 625 kg"
+  expect text_of(tab, ".verdict h2") == "Second prize"
+  expect text_of(tab, ".verdict p")
+    == "It took 6 relatives and 4 pets, and came up with not a crack on it."
+  expect tab.texts(css(".rope li span"))[..4] == ["Grandpa", "+90 kg", "Grandma", "+70 kg"]
+  expect tab.count(css(".rope li")) == 10 and tab.count(css("#onward")) == 0
+}
+
+test "a double click calls one helper, and a reload keeps them on the rope" {
+  tab = open_plot(Plot { day: 42 })
+  tab.click("Fetch the rope")
+  tab.double_click("Call Grandpa")
+  tab.reload()
+  expect tab.count(css(".rope li")) == 1 and tab.is_visible("Call Grandma")
+}
+
+test "an early harvest is asked about first, and doesn't open the crack that was coming" {
+  tab = open_plot(Plot { stretches: [(1, 400)] })
+  expect text_of(tab, ".ambition") == "Next: First prize at 600 kg"
+  tab.click("Harvest early")
+  tab.click("Keep growing")
+  expect text_of(tab, ".date") == "Day 21 of 42"
+  tab.click("Harvest early")
+  tab.click("Fetch the rope")
+  expect text_of(tab, ".date") == "Harvest day" and text_of(tab, ".weight") == "480 kg"
+  expect tab.count(css(".alarming")) == 0
+}
+
+test "the sister's pods improve the seed that starts the next year" {
+  tab = open_plot(Plot { day: 42, flesh: 4000, cracked: [2], ripeness: 89 })
+  tab.click("Fetch the rope")
+  call_helpers(tab, 1)
+  expect text_of(tab, ".verdict p") == "It took 1 relative, and came up with 1 crack."
+  expect text_of(tab, ".next-seed small") == "Vigor 2, suppleness 0 | Vigor 0, suppleness 2"
+  tab.click("Sow for suppleness: more stretch")
+  expect text_of(tab, "hgroup p") == "Year 2 · Day 1 of 42" and tab.is_focused("Next day")
+  expect (tab.stored(:local, "turnip") else "").contains(`"vigor":0,"suppleness":2`)
+}
+
+test "a neglected sister still gives a seed" {
+  tab = open_plot(Plot { day: 42, flesh: 4000 })
+  tab.click("Fetch the rope")
+  call_helpers(tab, 1)
+  tab.click("Sow her seed")
+  expect text_of(tab, "hgroup p") == "Year 2 · Day 1 of 42"
+}

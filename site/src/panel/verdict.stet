@@ -1,0 +1,58 @@
+// The end of a year: the judges' verdict, and the choice of next year's seed.
+import icons { Icon }
+import ../play
+import ../rules/game { Harvest }
+import ../rules/prize { prize_for }
+import ../rules/rope { Rope }
+import ../rules/sister { Virtue }
+
+pub view Verdict(harvest: Harvest, rope: Rope) {
+  live prize = prize_for(harvest.kilos)
+  live pets = rope.line().count(helper => helper.is_pet)
+  live people = (harvest.helpers - @pets).with_noun("relative", "relatives")
+  live crew = if @pets == 0 { @people } else { "{@people} and {@pets.with_noun("pet", "pets")}" }
+  live skin = if harvest.cracks == 0 {
+    "not a crack on it"
+  } else {
+    harvest.cracks.with_noun("crack", "cracks")
+  }
+
+  <section id="verdict" class="leaflet verdict" tabindex="-1" aria-label="Verdict">
+    <div class="rosette prize-{@prize.name}"><Icon name={icons.award}/></div>
+    <div>
+      <h2>{@prize.label}</h2>
+      <p>"It took {@crew}, and came up with {@skin}."</p>
+    </div>
+  </section>
+}
+
+pub view NextSeed() {
+  live pods = play.garden.sister.pods()
+
+  <section class="leaflet next-seed" aria-label="Next year's seed">
+    <h2>"Next year's seed"</h2>
+    if @pods == 0 {
+      <p>"The sister plant ripened no pods, so her seed is no better than this year's."</p>
+    } else {
+      <p>
+        "The sister plant ripened {@pods.with_noun("pod", "pods")}. Each makes her seed a grade better."
+      </p>
+    }
+    if play.game.next_seed(:vigor) == play.game.next_seed(:suppleness) {
+      <SeedButton virtue={:vigor} label="Sow her seed"/>
+    } else {
+      <SeedButton virtue={:vigor} label="Sow for vigor: more sugar"/>
+      <SeedButton virtue={:suppleness} label="Sow for suppleness: more stretch"/>
+    }
+  </section>
+}
+
+view SeedButton(virtue: Virtue, label: Str) {
+  live seed = play.game.next_seed(virtue)
+  live grades = "Vigor {@seed.vigor}, suppleness {@seed.suppleness}"
+
+  <button class="chore" aria-label={label} aria-description={@grades} on.click={play.sow(virtue)}>
+    <Icon name={icons.sprout}/>
+    <span>{label}<small>{@grades}</small></span>
+  </button>
+}

@@ -1,0 +1,20 @@
+// The village show, where a turnip is judged on its weight alone.
+
+pub table Prize | label: Str            | kilos: Int {
+  thanks        | "Thanks for coming"   | 0
+  commended     | "Highly commended"    | 150
+  third         | "Third prize"         | 300
+  second        | "Second prize"        | 450
+  first         | "First prize"         | 600
+  champion      | "County champion"     | 1000
+  legend        | "The stuff of legend" | 1800
+}
+
+pub fn prize_for(kilos: Int) -> Prize {
+  Prize.all.last_where(prize => prize.kilos <= kilos) else :thanks
+}
+
+pub fn next_prize(kilos: Int) -> Prize? { Prize.all.first_where(prize => prize.kilos > kilos) }
+
+expect prize_for(599) == :second and next_prize(599) == :first
+expect prize_for(600) == :first and next_prize(1800) is none
