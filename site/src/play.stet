@@ -1,6 +1,7 @@
 // The game that's being played, and what the player can do to it.
 import storage
 import widgets/dialog
+import ./picture/tug { heave_time }
 import ./rules/chore { Chore }
 import ./rules/game { Game }
 import ./rules/outline { Place }
@@ -8,7 +9,6 @@ import ./rules/reading { most_strained, places_that_are, readings_of }
 import ./rules/sister { Virtue }
 
 const time_to_notice = 800ms
-pub const heave_time = 1400ms
 
 var first_game = Game(new_luck())
 live saved = storage.slot("turnip", @first_game, on.outside_change: forget_the_day())

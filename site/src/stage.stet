@@ -5,8 +5,15 @@ import ./picture/motion { Motion }
 import ./picture/scene { Scene, draw_scene }
 import ./play
 
-var motion = Motion(play.garden)
-live scene = Scene { garden: play.garden, readings: play.readings, focus: play.focus }
+var motion = Motion(play.garden, play.game.rope)
+live goal = Motion(play.garden, play.game.rope)
+
+live scene = Scene {
+  garden: play.garden,
+  readings: play.readings,
+  focus: play.focus,
+  rope: play.game.rope,
+}
 
 fn animate(canvas: HTMLCanvasElement) {
   pen = canvas.get_context("2d") else return
@@ -15,7 +22,7 @@ fn animate(canvas: HTMLCanvasElement) {
     now = await Window.next_frame()
 
     // A hidden tab gets no frames, so the gap is limited.
-    @motion.advance(play.garden, min(now - last_frame, 250.0) / 1000.0)
+    @motion.advance(@goal, min(now - last_frame, 250.0) / 1000.0)
     last_frame = now
     draw_scene(pen, fit(canvas), @scene, @motion)
   }
@@ -28,7 +35,7 @@ fn fit(canvas: HTMLCanvasElement) -> Camera {
   height = (F64(canvas.client_height) * density).to_int_clamped(1, 8000)
   if canvas.width != width { canvas.width = width }
   if canvas.height != height { canvas.height = height }
-  Camera(F64(width), F64(height))
+  Camera(F64(width), F64(height), @motion)
 }
 
 pub view Stage() {

@@ -1,4 +1,4 @@
-import test_tabs { wait }
+import test_tabs { css, wait }
 import ./helpers { Plot, color_on_stage, open_plot }
 
 with test_tabs
@@ -40,4 +40,20 @@ test "soil is heaped on the side that was asked for" {
   soil = (125, 91, 61)
   expect left != soil and color_on_stage(tab, -205.0, -24.0) == soil
   expect color_on_stage(tab, 205.0, -24.0) == right
+}
+
+test "the turnip stays in the ground until the pull is enough, and then leaves it" {
+  // This one weighs 103 kg and the grip is 40, so it takes two.
+  tab = open_plot(Plot { day: 42, flesh: 6000 })
+  tab.click("Fetch the rope")
+  for is_out in [false, true] {
+    tab.click(css("#onward"))
+    wait(3s)
+    box = tab.bounding_box(css("canvas"))
+    row = List.filled_by(
+      12,
+      step => tab.color_at(css("canvas"), box.width * F64(step) / 20.0, box.height * 0.77),
+    )
+    expect row.any(color => color.r > 220 and color.g > 200) == not is_out
+  }
 }

@@ -1,5 +1,6 @@
 // Fits the stage into a canvas of any shape.
-import ./geometry { Point }
+import ./geometry { Point, blend }
+import ./motion { Motion }
 
 // At least this much of the stage is always in view.
 const stage_width = 740.0
@@ -8,9 +9,19 @@ const stage_height = 700.0
 // The size of the canvas, the pixels to a unit of the stage, and the pixel that its origin is at.
 pub data Camera { width: F64, height: F64, scale: F64, origin: Point }
 
-pub fn Camera.new(width: F64, height: F64) -> Camera {
-  scale = min(width / stage_width, height / stage_height)
-  Camera { width, height, scale, origin: Point { x: width / 2.0, y: height * 0.63 } }
+// In the summer the turnip is in the middle. At the harvest the view swings right, and backs away
+// until the whole team is in it.
+pub fn Camera.new(width: F64, height: F64, motion: Motion) -> Camera {
+  left = -stage_width / 2.0 - 40.0 * motion.harvest
+  right = blend(stage_width / 2.0, max(motion.reach, 480.0), motion.harvest)
+  scale = min(width / (right - left), height / (stage_height + 200.0 * motion.harvest))
+  ground = blend(height * 0.63, max(height * 0.7, height - 330.0 * scale), motion.harvest)
+  Camera {
+    width,
+    height,
+    scale,
+    origin: Point { x: (width - (left + right) * scale) / 2.0, y: ground },
+  }
 }
 
 pub fn Camera.to_stage(self, x: F64, y: F64) -> Point {

@@ -8,13 +8,17 @@ import ./pen { Pen, dot, line, oval, place_at, shape }
 pub fn draw_countryside(pen: Pen, frame: Frame, motion: Motion) {
   gloom = motion.air.rain * 0.45
   draw_hill(pen, frame, rgb(0xb5d2a6).toward(rgb(0x5c7580), gloom).css(), 135.0, 0.6)
-  place_at(pen, -335.0, -92.0, 0.8, 0.0, () => draw_house(pen))
-  for x in [-520.0, -440.0, 395.0, 470.0, 690.0, 900.0] {
+  place_at(pen, -415.0, -92.0, 0.75, 0.0, () => draw_house(pen))
+  for x in [-680.0, -540.0, -490.0, 415.0, 480.0, 790.0, 1240.0] {
     place_at(pen, x, -62.0, 0.8 + 0.4 * (x * 0.7).sin().abs(), 0.0, () => draw_tree(pen))
   }
 
   draw_hill(pen, frame, rgb(0x97bf7c).toward(rgb(0x4a6660), gloom).css(), 84.0, 3.4)
+
+  // The fence fades at the harvest, so that the smaller pets can be seen.
+  pen.global_alpha = 1.0 - 0.75 * motion.harvest
   draw_fence(pen, frame, motion.bulb().folk_scale() * 0.55)
+  pen.global_alpha = 1
 }
 
 fn draw_hill(pen: Pen, frame: Frame, color: Str, height: F64, phase: F64) {

@@ -2,7 +2,9 @@
 // which is always easing toward the garden.
 import ./bulb { Bulb }
 import ./geometry { blend }
+import ./tug { spots_for }
 import ../rules/garden { Garden }
+import ../rules/rope { Rope }
 import ../rules/weather { Side, Sky }
 
 // The sun's place runs from -1 on the left to 1 on the right. The rest run from 0 to 1.
@@ -17,6 +19,8 @@ table air_of(sky: Sky) -> Air {
   :downpour    => Air { sun_place: 0.0, heat: 0.0, cloud: 1.0, rain: 1.0 }
 }
 
+const long_ago = 60.0
+
 pub data Motion {
   // Seconds of breeze, drifting cloud and flowing sugar.
   time: F64 = 0.0,
@@ -28,24 +32,39 @@ pub data Motion {
   heaps: List<F64>,
   parasols: List<F64>,
   ripeness: F64,
+  // From 0 in the summer to 1 at the harvest, and how far to the right the rope's team reaches.
+  harvest: F64,
+  reach: F64,
+  // How many are on the rope, and the seconds since the last of them was called.
+  helpers: Int,
+  since_call: F64 = long_ago,
 }
 
-pub fn Motion.new(garden: Garden) -> Motion {
+pub fn Motion.new(garden: Garden, rope: Rope?) -> Motion {
+  flesh = garden.patches.map(patch => F64(patch.flesh))
+  helpers = rope?.helpers else 0
+  is_harvest = rope is not none
   Motion {
-    air: air_of(garden.sky()),
+    air: air_of(if is_harvest { :evening_sun } else { garden.sky() }),
     moisture: F64(garden.bed.wetness(garden.sky())) / 100.0,
-    flesh: garden.patches.map(patch => F64(patch.flesh)),
+    flesh,
     leaves: garden.leaves.map(leaf => F64(leaf.size) / 100.0),
     heaps: Side.all.map(side => F64(garden.bed.shelter(side).heap)),
-    parasols: Side.all.map(side => if garden.bed.shelter(side).is_shaded { 1.0 } else { 0.0 }),
+    parasols: Side.all.map(side => if garden.bed.shelter(side).is_shaded and not is_harvest {
+      1.0
+    } else {
+      0.0
+    }),
     ripeness: F64(garden.sister.ripeness),
+    harvest: if is_harvest { 1.0 } else { 0.0 },
+    reach: spots_for(Bulb(flesh), helpers + 1)[helpers] + 60.0,
+    helpers,
   }
 }
 
 pub fn Motion.bulb(self) -> Bulb { Bulb(@flesh) }
 
-pub fn Motion.advance(edit self, garden: Garden, seconds: F64) {
-  goal = Motion(garden)
+pub fn Motion.advance(edit self, goal: Motion, seconds: F64) {
   amount = 1.0 - (-6.0 * seconds).exp()
   @time += seconds
   @air = @air.toward(goal.air, amount)
@@ -55,6 +74,10 @@ pub fn Motion.advance(edit self, garden: Garden, seconds: F64) {
   ease_all(edit @heaps, goal.heaps, amount)
   ease_all(edit @parasols, goal.parasols, amount)
   @ripeness = blend(@ripeness, goal.ripeness, amount)
+  @harvest = blend(@harvest, goal.harvest, amount)
+  @reach = blend(@reach, goal.reach, amount)
+  @since_call = if goal.helpers > @helpers { 0.0 } else { @since_call + seconds }
+  @helpers = goal.helpers
 }
 
 fn Air.toward(self, goal: Air, amount: F64) -> Air {

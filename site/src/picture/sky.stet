@@ -41,7 +41,7 @@ fn draw_clouds(pen: Pen, frame: Frame, air: Air, time: F64) {
   for cloud in 0..11 {
     drift = (F64(cloud) * 0.382 + time * (0.003 + 0.004 * scatter(cloud, 1))).floor_mod(1.0)
     x = frame.left - 140.0 + drift * (frame.width() + 280.0)
-    y = frame.top + 40.0 + 150.0 * scatter(cloud, 2)
+    y = frame.top * (0.82 - 0.32 * scatter(cloud, 2))
     place_at(pen, x, y, 0.6 + 0.6 * scatter(cloud, 3) + 0.4 * air.rain, 0.0, () => {
       // Two clouds stay on a fine day, and the rest gather one by one.
       pen.global_alpha = 0.85 * ramp(air.cloud * 11.0 + 2.4 - 2.4 * air.heat - F64(cloud), 0.0, 1.0)
