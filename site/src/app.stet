@@ -1,9 +1,11 @@
+import icons { Icon }
 import widgets/dialog
 import ./forecast { Forecast }
 import ./panel/harvest { HarvestPanel }
 import ./panel/summer { SummerPanel }
 import ./play
 import ./rules/weather { summer_days }
+import ./sound
 import ./speech { Speech }
 import ./stage { Stage }
 
@@ -30,6 +32,14 @@ view Page() {
         if play.game.is_growing() {
           <button class="ghost small" on.click={play.harvest_early()}>"Harvest early"</button>
         }
+        <button
+          class="ghost small icon"
+          aria-label="Sound"
+          aria-pressed={sound.is_on}
+          on.click={sound.toggle()}
+        >
+          <Icon name={if sound.is_on { icons.volume_2 } else { icons.volume_x }}/>
+        </button>
       </footer>
     </aside>
     <dialog.ConfirmDialog/>

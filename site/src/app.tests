@@ -8,3 +8,11 @@ test "the days pass one at a time" {
   tab.click("Next day")
   expect tab.texts(css(".date")) == ["Day 2 of 42"]
 }
+
+test "the sound can be turned off, and stays off" {
+  tab = open_tab("/")
+  expect tab.attribute("Sound", "aria-pressed") == "true"
+  tab.click("Sound")
+  tab.reload()
+  expect tab.attribute("Sound", "aria-pressed") == "false"
+}

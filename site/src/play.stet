@@ -1,12 +1,14 @@
 // The game that's being played, and what the player can do to it.
 import storage
 import widgets/dialog
+import ./flourish
 import ./picture/tug { heave_time }
 import ./rules/chore { Chore }
 import ./rules/game { Game }
 import ./rules/outline { Place }
 import ./rules/reading { most_strained, places_that_are, readings_of }
 import ./rules/sister { Virtue }
+import ./sound
 
 const time_to_notice = 800ms
 
@@ -73,6 +75,7 @@ pub fn choose(place: Place) { @chosen = place }
 
 pub fn do_chore(chore: Chore) {
   if not (@game.can_do(chore) and make_move(game => game.do_chore(chore))) { return }
+  flourish.start(:chore(chore))
 
   // The thinned patch stays in view to show what good it did, unless another needs saving.
   if chore is :thin(place) {
@@ -86,6 +89,8 @@ pub fn pass_day() {
   if not @can_pass_day { return }
   splits_tonight = copy @splits
   if not make_move(game => game.pass_day()) { return }
+  sound.play(:day)
+  for place in splits_tonight { flourish.start(:crack(place)) }
   @fresh_cracks = splits_tonight
   @chosen = none
 }
@@ -113,8 +118,11 @@ pub action call_helper() {
 
   if @game.rope is none or @game.harvest() is not none { return }
   if not make_move(game => game.call_helper()) { return }
+  sound.play(:heave)
   await sleep(heave_time)
-  if @game.harvest() is not none { Window.focus("verdict") }
+  if @game.harvest() is none { return }
+  sound.play(:fanfare)
+  Window.focus("verdict")
 }
 
 pub fn sow(virtue: Virtue) {

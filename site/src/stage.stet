@@ -1,6 +1,8 @@
 // The canvas, and the loop that paints it.
 import browser
+import ./flourish
 import ./picture/camera { Camera }
+import ./picture/effects { draw_effect }
 import ./picture/motion { Motion }
 import ./picture/scene { Scene, draw_scene }
 import ./play
@@ -22,10 +24,19 @@ fn animate(canvas: HTMLCanvasElement) {
     now = await Window.next_frame()
 
     // A hidden tab gets no frames, so the gap is limited.
-    @motion.advance(@goal, min(now - last_frame, 250.0) / 1000.0)
+    advance(min(now - last_frame, 250.0) / 1000.0)
     last_frame = now
     draw_scene(pen, fit(canvas), @scene, @motion)
+    for effect in flourish.effects { draw_effect(pen, @motion.bulb(), effect) }
   }
+}
+
+fn advance(seconds: F64) {
+  @motion.advance(@goal, seconds)
+  flourish.advance(seconds)
+
+  // For someone who has asked for less motion, the breeze, the rain and the clouds stand still.
+  if Window.matches_media("(prefers-reduced-motion: reduce)") { @motion.time = 0.0 }
 }
 
 // Gives the canvas a pixel for each of the screen's, up to two across.
