@@ -31,6 +31,7 @@ body { background: var(--paper) }
 
 .stage { grid-area: stage; position: relative; overflow: hidden; border-radius: 18px; background: #bfe0ea }
 .stage canvas { position: absolute; inset: 0; width: 100%; height: 100% }
+.stage.pointing { cursor: pointer }
 
 .panel { grid-area: panel; display: flex; flex-direction: column; gap: 0.75rem; min-height: 0 }
 

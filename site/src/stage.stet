@@ -5,7 +5,9 @@ import ./picture/camera { Camera }
 import ./picture/effects { draw_effect }
 import ./picture/motion { Motion }
 import ./picture/scene { Scene, draw_scene }
+import ./picture/target { Target, target_at }
 import ./play
+import ./words { in_kilos }
 
 var motion = Motion(play.garden, play.game.rope)
 live goal = Motion(play.garden, play.game.rope)
@@ -14,6 +16,7 @@ live scene = Scene {
   garden: play.garden,
   readings: play.readings,
   focus: play.focus,
+  can_thin: play.game.can_do(:thin(play.focus)),
   rope: play.game.rope,
 }
 
@@ -49,8 +52,30 @@ fn fit(canvas: HTMLCanvasElement) -> Camera {
   Camera(F64(width), F64(height), @motion)
 }
 
+fn target_of(event: PointerEvent) -> Target? {
+  if play.game.rope is not none { return none }
+  target_at(@motion, Camera(event.width, event.height, @motion).to_stage(event.x, event.y))
+}
+
+// A click picks a patch or its leaf, and a click on the leaf that's already picked thins it.
+fn click(target: Target) {
+  match target {
+    :leaf(place) if place == play.focus => play.do_chore(:thin(place))
+    :leaf(place) | :patch(place) => play.choose(place)
+  }
+}
+
 pub view Stage() {
-  <div class="stage">
-    <canvas role="img" aria-label="The garden" on.mount={await animate(element)}></canvas>
+  var is_over_target = false
+  live cracks = play.garden.cracks().with_noun("crack", "cracks")
+
+  <div class="stage" class.pointing={@is_over_target}>
+    <canvas
+      role="img"
+      aria-label="A turnip of {in_kilos(play.garden.kilos())}, with {@cracks}"
+      on.mount={await animate(element)}
+      on.pointermove={@is_over_target = target_of(event) is not none}
+      on.click={if target_of(event) is some(target) { click(target) }}
+    ></canvas>
   </div>
 }

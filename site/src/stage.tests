@@ -1,5 +1,5 @@
-import test_tabs { css, wait }
-import ./helpers { Plot, color_on_stage, open_plot }
+import test_tabs { BrowserTab, css, wait }
+import ./helpers { Plot, color_on_stage, on_canvas, open_plot, text_of }
 
 with test_tabs
 
@@ -56,4 +56,34 @@ test "the turnip stays in the ground until the pull is enough, and then leaves i
     )
     expect row.any(color => color.r > 220 and color.g > 200) == not is_out
   }
+}
+
+fn click_stage(tab: BrowserTab, x: F64, y: F64) {
+  (across, down) = on_canvas(tab, x, y)
+  tab.point_at(css("canvas"), across, down)
+  tab.pointer_down()
+  tab.pointer_up()
+}
+
+test "a click on the outline picks that patch, and a click on the sky does nothing" {
+  tab = open_plot(Plot {})
+  click_stage(tab, 110.0, 110.0)
+  expect text_of(tab, ".closeup strong") == "Right hip: 45%"
+  click_stage(tab, -170.0, -40.0)
+  expect text_of(tab, ".closeup strong") == "Left cheek: 45%"
+  click_stage(tab, -330.0, -380.0)
+  expect text_of(tab, ".closeup strong") == "Left cheek: 45%"
+  expect text_of(tab, ".chores-left") == "2 left today"
+}
+
+test "one click picks a leaf, and a second thins it" {
+  tab = open_plot(Plot {})
+
+  // This is the outermost leaf on the right.
+  click_stage(tab, 150.0, -178.0)
+  expect text_of(tab, ".closeup strong") == "Right neck: 45%"
+  expect text_of(tab, ".chores-left") == "2 left today"
+  click_stage(tab, 150.0, -178.0)
+  expect text_of(tab, ".closeup strong") == "Right neck: 35%"
+  expect text_of(tab, ".chores-left") == "1 left today"
 }

@@ -3,11 +3,16 @@ import browser
 import ./bulb { Bulb }
 import ./geometry { Point, ramp, rgb, scatter }
 import ./motion { Motion }
-import ./pen { Pen, line, place_at, shape }
+import ./pen { Pen, dot, ink, line, place_at, shape }
 import ../rules/outline { Place, depth_of, patch_count }
 
 // The tilt is clockwise from straight up.
 pub data Stalk { base: Point, tilt: F64, length: F64 }
+
+// The middle of the leaf's blade.
+pub fn Stalk.blade(self) -> Point {
+  Point { x: @base.x + 0.76 * @length * @tilt.sin(), y: @base.y - 0.76 * @length * @tilt.cos() }
+}
 
 pub fn stalk_of(bulb: Bulb, place: Place, size: F64) -> Stalk {
   spread = (F64(place) + 0.5) / F64(patch_count) * 2.0 - 1.0
@@ -23,7 +28,7 @@ pub fn stalk_of(bulb: Bulb, place: Place, size: F64) -> Stalk {
 // The longer leaves go behind the shorter ones.
 const back_to_front: List<Place> = [1, 10, 3, 8, 5, 6, 0, 11, 2, 9, 4, 7]
 
-pub fn draw_foliage(pen: Pen, bulb: Bulb, motion: Motion) {
+pub fn draw_foliage(pen: Pen, bulb: Bulb, motion: Motion, picked: Place?) {
   thirst = ramp(motion.moisture, 0.34, 0.05)
   for order, place in back_to_front {
     stalk = stalk_of(bulb, place, motion.leaves[place])
@@ -31,15 +36,26 @@ pub fn draw_foliage(pen: Pen, bulb: Bulb, motion: Motion) {
     green = rgb(0x2f7440).toward(rgb(0x6cb452), F64(order / 6) * 0.6 + 0.4 * scatter(place, 3))
     color = green.toward(rgb(0xb3ac4e), thirst * 0.6).css()
     tilt = stalk.tilt * (1.0 + 0.1 * thirst) + breeze
-    place_at(
-      pen,
-      stalk.base.x,
-      stalk.base.y,
-      stalk.length / 100.0,
-      tilt,
-      () => draw_leaf(pen, color),
-    )
+    place_at(pen, stalk.base.x, stalk.base.y, stalk.length / 100.0, tilt, () => {
+      if picked == place { line(pen, "#fffaee", 4.0, leaf_path) }
+      draw_leaf(pen, if picked == place { "#8ccb4f" } else { color })
+    })
   }
+}
+
+// Marks the leaf that a click would thin.
+pub fn draw_scissors(pen: Pen, stalk: Stalk) {
+  at = stalk.blade()
+  place_at(pen, at.x, at.y, 1.0, 0.0, () => {
+    dot(pen, ink, 0.0, 0.0, 16.5)
+    dot(pen, "#fffaee", 0.0, 0.0, 15.0)
+    line(
+      pen,
+      ink,
+      2.0,
+      "M-4 -3 L8 8 M-4 3 L8 -8 M-4 -3 a3 3 0 1 0 -0.1 0.1 M-4 3 a3 3 0 1 1 -0.1 -0.1",
+    )
+  })
 }
 
 // A lobed leaf, 100 long, that points up from the origin.

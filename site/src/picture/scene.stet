@@ -3,7 +3,7 @@ import browser
 import ./bulb { Bulb }
 import ./camera { Camera, Frame }
 import ./cast { draw_helper }
-import ./foliage { draw_foliage }
+import ./foliage { draw_foliage, draw_scissors, stalk_of }
 import ./gauge { draw_gauges }
 import ./land { draw_countryside, draw_soil }
 import ./motion { Motion }
@@ -21,7 +21,13 @@ import ../rules/rope { Rope }
 import ../rules/weather { Side }
 
 // The facts that a frame shows.
-pub data Scene { garden: Garden, readings: List<Reading>, focus: Place, rope: Rope? }
+pub data Scene {
+  garden: Garden,
+  readings: List<Reading>,
+  focus: Place,
+  can_thin: Bool,
+  rope: Rope?,
+}
 
 pub fn draw_scene(pen: Pen, camera: Camera, scene: Scene, motion: Motion) {
   pen.set_transform(camera.scale, 0, 0, camera.scale, camera.origin.x, camera.origin.y)
@@ -53,9 +59,12 @@ fn draw_bed(pen: Pen, garden: Garden, motion: Motion) {
 fn draw_summer(pen: Pen, scene: Scene, motion: Motion) {
   bulb = motion.bulb()
   draw_gardener(pen, bulb, motion.time)
-  draw_foliage(pen, bulb, motion)
+  draw_foliage(pen, bulb, motion, scene.focus)
   draw_turnip(pen, bulb, scene.garden, mood_of(scene.readings), motion.time)
   draw_gauges(pen, bulb, scene.readings, scene.focus, motion.time)
+  if scene.can_thin {
+    draw_scissors(pen, stalk_of(bulb, scene.focus, motion.leaves[scene.focus]))
+  }
 }
 
 fn draw_harvest(pen: Pen, frame: Frame, garden: Garden, tug: Tug, motion: Motion) {
@@ -63,7 +72,7 @@ fn draw_harvest(pen: Pen, frame: Frame, garden: Garden, tug: Tug, motion: Motion
   perch = tug.perch(bulb)
   draw_hole(pen, bulb, tug)
   place_at(pen, perch.x, perch.y, 1.0, perch.tilt, () => {
-    draw_foliage(pen, bulb, motion)
+    draw_foliage(pen, bulb, motion, none)
     draw_turnip(
       pen,
       bulb,
