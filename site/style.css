@@ -115,3 +115,9 @@ body { background: var(--paper) }
 
 .next-seed { display: grid; gap: 0.4rem }
 .next-seed h2 { margin: 0 }
+
+.book { width: min(44rem, 100vw - 1.5rem); max-width: none; background: var(--leaflet) }
+.book h2 { font: bold 1.5rem var(--font-heading); color: var(--primary-text); outline: none }
+.lessons { display: grid; grid-template-columns: auto 1fr; gap: 0.4rem 1rem }
+.lessons dt { font-weight: 700; color: var(--primary-text) }
+.lessons dd { margin: 0 }

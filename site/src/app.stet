@@ -1,6 +1,9 @@
 import icons { Icon }
 import widgets/dialog
+import ./almanac { Almanac }
 import ./forecast { Forecast }
+import ./help { Help }
+import ./keys
 import ./panel/harvest { HarvestPanel }
 import ./panel/summer { SummerPanel }
 import ./play
@@ -16,7 +19,7 @@ view Page() {
     "Harvest day"
   }
 
-  <main class="game">
+  <main class="game" on.keydown={keys.press(event)}>
     <header class="masthead">
       <hgroup>
         <h1>"The Enormous Turnip"</h1>
@@ -28,20 +31,32 @@ view Page() {
     <Speech/>
     <aside class="panel">
       if play.game.rope is some(rope) { <HarvestPanel rope={rope}/> } else { <SummerPanel/> }
-      <footer>
-        if play.game.is_growing() {
-          <button class="ghost small" on.click={play.harvest_early()}>"Harvest early"</button>
-        }
-        <button
-          class="ghost small icon"
-          aria-label="Sound"
-          aria-pressed={sound.is_on}
-          on.click={sound.toggle()}
-        >
-          <Icon name={if sound.is_on { icons.volume_2 } else { icons.volume_x }}/>
-        </button>
-      </footer>
+      <Extras/>
     </aside>
     <dialog.ConfirmDialog/>
   </main>
+}
+
+type Book = help | almanac
+
+view Extras() {
+  var open: Book? = none
+
+  <footer>
+    <button class="ghost small" on.click={@open = :help}>"How to play"</button>
+    <button class="ghost small" on.click={@open = :almanac}>"Almanac"</button>
+    if play.game.is_growing() {
+      <button class="ghost small" on.click={play.harvest_early()}>"Harvest early"</button>
+    }
+    <button
+      class="ghost small icon"
+      aria-label="Sound"
+      aria-pressed={sound.is_on}
+      on.click={sound.toggle()}
+    >
+      <Icon name={if sound.is_on { icons.volume_2 } else { icons.volume_x }}/>
+    </button>
+  </footer>
+  if @open == :help { <Help on.close={@open = none}/> }
+  if @open == :almanac { <Almanac on.close={@open = none}/> }
 }

@@ -1,0 +1,43 @@
+// The record of every harvest so far.
+import fields
+import extra/data_table
+import widgets/dialog
+import ./play
+import ./rules/game { Harvest }
+import ./rules/prize { prize_for }
+
+data Entry { year: Int, kilos: Int, cracks: Int, helpers: Int, prize: Text }
+Entry is fields.Fields
+
+const columns = [
+  data_table.column("year", "Year", numeric: true),
+  data_table.column("kilos", "Kilos", numeric: true),
+  data_table.column("cracks", "Cracks", numeric: true),
+  data_table.column("helpers", "Helpers", numeric: true),
+  data_table.column("prize", "Prize", sortable: false),
+]
+
+fn entries_of(earlier: [Harvest], latest: Harvest?) -> List<Entry> {
+  var entries = List<Entry>()
+  for harvest in earlier { entries.push(entry_of(entries.size + 1, harvest)) }
+  if latest is some(harvest) { entries.push(entry_of(entries.size + 1, harvest)) }
+  entries
+}
+
+fn entry_of(year: Int, harvest: Harvest) -> Entry {
+  prize = prize_for(harvest.kilos).label
+  Entry { year, kilos: harvest.kilos, cracks: harvest.cracks, helpers: harvest.helpers, prize }
+}
+
+pub view Almanac(on.close) {
+  live entries = entries_of(play.game.earlier_years, play.harvest)
+  live records = data_table.table(@entries, entry => "{entry.year}", columns, is_paged: false)
+  live seed = play.garden.seed
+
+  <dialog.Dialog class="book" aria-label="Almanac" on.close={on.close()}>
+    <h2>"Almanac"</h2>
+    <p>"This year's seed has vigor {@seed.vigor} and suppleness {@seed.suppleness}."</p>
+    <data_table.Table table={@records} label="Harvests" empty="No turnip has come up yet."/>
+    <footer><button class="primary" on.click={on.close()}>"Back to the garden"</button></footer>
+  </dialog.Dialog>
+}

@@ -1,0 +1,42 @@
+// How to play.
+import widgets/dialog
+import widgets/shortcuts
+import ./keys { commands }
+
+pub view Help(on.close) {
+  <dialog.Dialog class="book" aria-label="How to play" on.close={on.close()}>
+    <h2 tabindex="-1" autofocus>"How to grow an enormous turnip"</h2>
+    <p>
+      "Each leaf sends sugar to one patch of the outline, and the skin there has to keep pace. "
+      "The ring shows how strained each patch will be by tonight. "
+      <strong>"Above 100% it splits, and at 100% or less it never does."</strong>
+      " A crack leaks for the rest of the summer. You have time for two chores a day."
+    </p>
+    <dl class="lessons">
+      <dt>"Water"</dt>
+      <dd>
+        "Wet soil swells the turnip, and drought stiffens its skin. "
+        "Keep it steady, because dry roots gulp a sudden soaking."
+      </dd>
+      <dt>"Shade"</dt>
+      <dd>
+        "Sun turns bare skin to brown cork, which hardly stretches. "
+        "A parasol lets one side soften, but its leaves make less sugar."
+      </dd>
+      <dt>"Heap"</dt>
+      <dd>
+        "Soil keeps the sun off a cheek, and then a shoulder, and costs no sugar. "
+        "A downpour washes one heap off each side."
+      </dd>
+      <dt>"Thin"</dt>
+      <dd>
+        "Cutting a leaf eases its patch at once. "
+        "The leaf grows back in ten days, and the clipping feeds the sister plant."
+      </dd>
+      <dt>"Sister"</dt>
+      <dd>"She ripens on each day that she isn't thirsty. Her pods improve next year's seed."</dd>
+    </dl>
+    <shortcuts.Sheet commands={commands}/>
+    <footer><button class="primary" on.click={on.close()}>"Back to the garden"</button></footer>
+  </dialog.Dialog>
+}
