@@ -9,7 +9,7 @@
   --leaflet: #fffaee;
   --rule: #e0d0ae;
   --radius: 12px;
-  --secondary: #f3e7cd;
+  --secondary: light-dark(#f3e7cd, #2a221a);
   --font-heading: "Iowan Old Style", "Palatino Linotype", Palatino, Georgia, serif;
 }
 
@@ -20,7 +20,7 @@ body { background: var(--paper) }
   grid-template: "masthead panel" auto "stage panel" minmax(0, 1fr) "advice panel" auto / minmax(0, 1fr) 23rem;
   gap: 0.75rem 1.25rem;
   height: 100dvh;
-  min-height: 38rem;
+  min-height: 32rem;
   max-width: 110rem;
   margin: 0 auto;
   padding: 1rem 1.25rem;
@@ -33,7 +33,7 @@ body { background: var(--paper) }
 .stage canvas { position: absolute; inset: 0; width: 100%; height: 100% }
 .stage.pointing { cursor: pointer }
 
-.panel { grid-area: panel; display: flex; flex-direction: column; gap: 0.75rem; min-height: 0 }
+.panel { grid-area: panel; display: flex; flex-direction: column; gap: 0.75rem; min-height: 0; margin: -4px; padding: 4px; overflow-y: auto }
 
 .leaflet { padding: 0.75rem 0.9rem; border: 1px solid var(--rule); border-radius: 16px; background: var(--leaflet) }
 .leaflet h2 { display: flex; align-items: center; justify-content: space-between; gap: 0.5rem; margin: 0 0 0.5rem; font-size: 1.1rem }
@@ -49,7 +49,7 @@ body { background: var(--paper) }
 .is-taut { --strain: #ffb627 }
 .is-splitting { --strain: #f0524c }
 
-.bars { position: relative; display: grid; grid-template-columns: repeat(12, 1fr); gap: 3px; height: clamp(3.75rem, 13vh, 8rem) }
+.bars { position: relative; display: grid; grid-template-columns: repeat(12, 1fr); gap: 3px; height: clamp(3.25rem, 100dvh - 38rem, 11rem) }
 .bars::after { content: ""; position: absolute; inset: 20% 0 auto; border-top: 2px dashed #b81d18; pointer-events: none }
 .bar { position: relative; min-width: 0; height: 100%; padding: 0; overflow: hidden; border-radius: 6px; background: #f0e5cc }
 .bar i { position: absolute; inset: auto 0 0; background: var(--strain); transition: height 0.2s }
@@ -90,7 +90,8 @@ body { background: var(--paper) }
 .speech span { font-style: italic }
 .speech.alarming { border-color: #b81d18; background: #ffe9e2 }
 
-.panel > footer { display: flex; flex-wrap: wrap; justify-content: space-between; margin-top: auto }
+.panel > footer { display: flex; flex-wrap: wrap; margin-top: auto }
+.panel > footer .icon { margin-inline-start: auto }
 .ambition { gap: 0.3rem; padding: 0 0.9rem; font-size: 0.85rem; font-weight: 400; color: var(--muted-foreground) }
 
 .figures.pulling { grid-template-columns: repeat(3, auto); justify-content: space-between }
@@ -121,3 +122,29 @@ body { background: var(--paper) }
 .lessons { display: grid; grid-template-columns: auto 1fr; gap: 0.4rem 1rem }
 .lessons dt { font-weight: 700; color: var(--primary-text) }
 .lessons dd { margin: 0 }
+.book .shortcuts { display: block; columns: 13rem; column-gap: 2rem }
+.book .shortcuts > div { break-inside: avoid }
+
+/* On a narrow screen everything is in one column, and the main button stays within reach. */
+@media (max-width: 56rem) {
+  .game { display: flex; flex-direction: column; gap: 0.5rem; height: auto; max-width: 40rem; padding: 0.6rem }
+  .masthead { flex-direction: column; align-items: stretch }
+  .masthead hgroup { display: flex; flex-wrap: wrap; align-items: baseline; justify-content: space-between; column-gap: 0.5rem }
+  .masthead hgroup p { margin: 0; font-size: 0.8rem }
+  .forecast { grid-template-columns: repeat(6, minmax(0, 1fr)); gap: 0.2rem }
+  .forecast li { font-size: 0.68rem }
+  .stage { height: min(88vw, 28rem) }
+  .speech { display: block; min-height: 4.3rem; padding: 0.4rem 0.7rem; font-size: 0.92rem }
+  .speech strong { margin-inline-end: 0.5rem }
+  .panel { gap: 0.5rem; overflow: visible }
+  .figures { padding-block: 0 }
+  .figures dd { font-size: 1.4rem }
+  .figures, .morning, .pace { order: -1 }
+  .morning { padding: 0.4rem 0.5rem 0.5rem }
+  .morning h2 { margin: 0 0 0.2rem 0.4rem }
+  .chores { grid-template: auto auto / 1.25fr 1fr 1fr; grid-auto-flow: column; gap: 0.3rem }
+  .chores svg { display: none }
+  .chores .chore { min-width: 0; padding-inline: 0.5rem 0.1rem; white-space: normal }
+  .bars { height: 3.75rem }
+  .pace { position: sticky; bottom: 0.5rem; z-index: 1 }
+}

@@ -14,7 +14,7 @@ const columns = [
   data_table.column("kilos", "Kilos", numeric: true),
   data_table.column("cracks", "Cracks", numeric: true),
   data_table.column("helpers", "Helpers", numeric: true),
-  data_table.column("prize", "Prize", sortable: false),
+  data_table.column("prize", "Prize", sortable: false, width: 190),
 ]
 
 fn entries_of(earlier: [Harvest], latest: Harvest?) -> List<Entry> {

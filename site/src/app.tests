@@ -1,4 +1,5 @@
 import test_tabs { css, open_tab }
+import ./helpers { Plot, open_plot }
 
 with test_tabs
 
@@ -15,4 +16,23 @@ test "the sound can be turned off, and stays off" {
   tab.click("Sound")
   tab.reload()
   expect tab.attribute("Sound", "aria-pressed") == "false"
+}
+
+test "the page fits a small phone, in the summer and at the harvest" {
+  tab = open_plot(Plot { flesh: 17_000 })
+  tab.resize(340, 700)
+  expect not tab.overflows_horizontally(css("html"))
+  button = tab.bounding_box("Next day")
+  expect button.y + button.height <= 700.0
+  tab.click("Harvest early")
+  tab.click("Fetch the rope")
+  expect not tab.overflows_horizontally(css("html"))
+}
+
+test "nothing goes wrong however the page is prodded" {
+  set_time_limit(120s)
+  day = each(0, 41)
+  tab = open_plot(Plot { day, flesh: 1800 })
+  tab.run_random_steps(40)
+  expect tab.count(css("canvas")) == 1
 }

@@ -69,13 +69,18 @@ pub view Stage() {
   var is_over_target = false
   live cracks = play.garden.cracks().with_noun("crack", "cracks")
 
-  <div class="stage" class.pointing={@is_over_target}>
+  // The pointer is only a shortcut here. The panel has a button for everything that it does.
+  <div
+    class="stage"
+    class.pointing={@is_over_target}
+    role="presentation"
+    on.pointermove={@is_over_target = target_of(event) is not none}
+    on.click={if target_of(event) is some(target) { click(target) }}
+  >
     <canvas
       role="img"
       aria-label="A turnip of {in_kilos(play.garden.kilos())}, with {@cracks}"
       on.mount={await animate(element)}
-      on.pointermove={@is_over_target = target_of(event) is not none}
-      on.click={if target_of(event) is some(target) { click(target) }}
     ></canvas>
   </div>
 }

@@ -8,7 +8,7 @@ import ../rules/sister { most_pods }
 import ../rules/weather { Side }
 
 pub view ChoreCard() {
-  <section class="leaflet" aria-label="Chores">
+  <section class="leaflet morning" aria-label="Chores">
     <h2>
       "Chores"
       <small class="chores-left">"{chores_a_day - play.game.chores.size} left today"</small>

@@ -4,6 +4,7 @@ import ../play
 import ../rules/game { Harvest }
 import ../rules/prize { prize_for }
 import ../rules/rope { Rope }
+import ../rules/seed { top_grade }
 import ../rules/sister { Virtue }
 
 pub view Verdict(harvest: Harvest, rope: Rope) {
@@ -35,7 +36,8 @@ pub view NextSeed() {
       <p>"The sister plant ripened no pods, so her seed is no better than this year's."</p>
     } else {
       <p>
-        "The sister plant ripened {@pods.with_noun("pod", "pods")}. Each makes her seed a grade better."
+        "The sister plant ripened {@pods.with_noun("pod", "pods")}. Each makes her seed a grade better, "
+        "up to grade {top_grade}."
       </p>
     }
     if play.game.next_seed(:vigor) == play.game.next_seed(:suppleness) {

@@ -19,7 +19,7 @@ pub fn draw_effect(pen: Pen, bulb: Bulb, effect: Effect) {
   progress = effect.age / effect_seconds
   pen.global_alpha = ramp(progress, 1.0, 0.75)
   match effect.happening {
-    :chore(:water) => draw_pouring(pen, Point { x: bulb.radius + 80.0, y: -190.0 }, progress)
+    :chore(:water) => draw_pouring(pen, Point { x: bulb.radius + 50.0, y: -270.0 }, progress)
     :chore(:water_sister) =>
       draw_pouring(pen, Point { x: sister_spot(bulb).x + 55.0, y: -170.0 }, progress)
     :chore(:thin(place)) => draw_clipping(pen, bulb, place, progress)

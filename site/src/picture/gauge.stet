@@ -21,7 +21,7 @@ pub fn draw_gauges(pen: Pen, bulb: Bulb, readings: [Reading], focus: Place, time
   line(pen, ink, 6.0, band(bulb, focus, 1.0))
   line(pen, "#fff", 3.0, band(bulb, focus, 1.0))
   for reading in readings {
-    if reading.alarm == :splitting or (reading.place == focus and reading.alarm != :cracked) {
+    if reading.alarm == :splitting or (reading.place == focus and reading.alarm == :taut) {
       draw_tag(pen, bulb, reading)
     }
   }
@@ -50,9 +50,9 @@ fn band(bulb: Bulb, place: Place, fullness: F64) -> Text {
 }
 
 fn draw_tag(pen: Pen, bulb: Bulb, reading: Reading) {
-  at = bulb.edge(angle_of(reading.place), outside: ring_end + 30.0)
+  at = bulb.edge(angle_of(reading.place), outside: ring_end + 34.0)
   place_at(pen, at.x, at.y, 1.0, 0.0, () => {
-    plate = "M-15 -12 h30 a12 12 0 0 1 0 24 h-30 a12 12 0 0 1 0 -24z"
+    plate = "M-18 -12 h36 a12 12 0 0 1 0 24 h-36 a12 12 0 0 1 0 -24z"
     shape(pen, if reading.alarm == :splitting { "#b81d18" } else { ink }, plate)
     line(pen, "#fff", 1.5, plate)
     pen.fill_style = "#fff"
