@@ -54,7 +54,8 @@ fn fit(canvas: HTMLCanvasElement) -> Camera {
 
 fn target_of(event: PointerEvent) -> Target? {
   if play.game.rope is not none { return none }
-  target_at(@motion, Camera(event.width, event.height, @motion).to_stage(event.x, event.y))
+  point = Camera(event.width, event.height, @motion).to_stage(event.x, event.y)
+  target_at(@motion, point, if @scene.can_thin { play.focus } else { none })
 }
 
 // A click picks a patch or its leaf, and a click on the leaf that's already picked thins it.

@@ -87,3 +87,14 @@ test "one click picks a leaf, and a second thins it" {
   expect text_of(tab, ".closeup strong") == "Right neck: 35%"
   expect text_of(tab, ".chores-left") == "1 left today"
 }
+
+test "the scissors work on a young leaf, even where it's behind the ring" {
+  tab = open_plot(Plot {})
+  tab.click("Thin its leaf")
+  tab.click("Next day")
+  wait(2s)
+  click_stage(tab, -40.0, -150.0)
+  expect text_of(tab, ".closeup strong").starts_with("Left neck")
+  click_stage(tab, -80.0, -148.0)
+  expect text_of(tab, ".chores-left") == "1 left today"
+}

@@ -43,12 +43,14 @@ pub fn draw_foliage(pen: Pen, bulb: Bulb, motion: Motion, picked: Place?) {
   }
 }
 
+pub const scissors_radius = 16.5
+
 // Marks the leaf that a click would thin.
 pub fn draw_scissors(pen: Pen, stalk: Stalk) {
   at = stalk.blade()
   place_at(pen, at.x, at.y, 1.0, 0.0, () => {
-    dot(pen, ink, 0.0, 0.0, 16.5)
-    dot(pen, "#fffaee", 0.0, 0.0, 15.0)
+    dot(pen, ink, 0.0, 0.0, scissors_radius)
+    dot(pen, "#fffaee", 0.0, 0.0, scissors_radius - 1.5)
     line(
       pen,
       ink,

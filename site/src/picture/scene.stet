@@ -13,7 +13,7 @@ import ./shelter { draw_mound, draw_parasol }
 import ./sister_plant { draw_sister }
 import ./sky { draw_rain, draw_sky }
 import ./tug { Tug, draw_banner, draw_hole, draw_team }
-import ./turnip { Mood, draw_turnip }
+import ./turnip { Mood, draw_sugar, draw_turnip }
 import ../rules/garden { Garden }
 import ../rules/outline { Place }
 import ../rules/reading { Reading }
@@ -61,6 +61,7 @@ fn draw_summer(pen: Pen, scene: Scene, motion: Motion) {
   draw_gardener(pen, bulb, motion.time)
   draw_foliage(pen, bulb, motion, scene.focus)
   draw_turnip(pen, bulb, scene.garden, mood_of(scene.readings), motion.time)
+  draw_sugar(pen, bulb, scene.garden, motion.time)
   draw_gauges(pen, bulb, scene.readings, scene.focus, motion.time)
   if scene.can_thin {
     draw_scissors(pen, stalk_of(bulb, scene.focus, motion.leaves[scene.focus]))

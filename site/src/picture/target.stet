@@ -1,6 +1,6 @@
 // Works out what's under the pointer.
 import ./bulb { patch_angle }
-import ./foliage { stalk_of }
+import ./foliage { scissors_radius, stalk_of }
 import ./gauge { ring_end }
 import ./geometry { Point }
 import ./motion { Motion }
@@ -8,8 +8,14 @@ import ../rules/outline { Place, patch_count }
 
 pub type Target = patch(Place) | leaf(Place)
 
-pub fn target_at(motion: Motion, point: Point) -> Target? {
+// The scissors come first, since those on a young leaf are drawn over the ring.
+pub fn target_at(motion: Motion, point: Point, scissors_on: Place?) -> Target? {
   bulb = motion.bulb()
+  if scissors_on is some(picked) {
+    scissors = stalk_of(bulb, picked, motion.leaves[picked]).blade()
+    if point.distance_to(scissors) <= scissors_radius { return :leaf(picked) }
+  }
+
   middle = Point { x: 0.0, y: 0.0 }
   angle = (-point.x).atan2(-point.y)
   if point.distance_to(middle) <= bulb.edge(angle, outside: ring_end).distance_to(middle) {

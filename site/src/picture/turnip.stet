@@ -16,10 +16,7 @@ pub fn draw_turnip(pen: Pen, bulb: Bulb, garden: Garden, mood: Mood, time: F64) 
   pen.save()
   pen.clip(Path2D(outline))
   draw_flesh(pen, bulb)
-  for place in 0..patch_count {
-    draw_vein(pen, bulb, place, garden.growth(place), time)
-    draw_cork(pen, bulb, place, stiffness(garden, place))
-  }
+  for place in 0..patch_count { draw_cork(pen, bulb, place, stiffness(garden, place)) }
 
   pen.restore()
   line(pen, "#4c1f4a", 2.5, outline)
@@ -65,6 +62,13 @@ fn draw_flesh(pen: Pen, bulb: Bulb) {
 }
 
 // Beads of sugar run from the crown to each patch. The faster it's swelling, the bigger they are.
+pub fn draw_sugar(pen: Pen, bulb: Bulb, garden: Garden, time: F64) {
+  pen.save()
+  pen.clip(Path2D("M{bulb.arc(0.0, tau)}z"))
+  for place in 0..patch_count { draw_vein(pen, bulb, place, garden.growth(place), time) }
+  pen.restore()
+}
+
 fn draw_vein(pen: Pen, bulb: Bulb, place: Place, growth: Int, time: F64) {
   start = bulb.edge(0.0)
   end = bulb.edge(angle_of(place), outside: -4.0)
