@@ -1,4 +1,4 @@
-import test_tabs { css, open_tab }
+import test_tabs { css, open_tab, wait }
 import ./helpers { Plot, open_plot }
 
 with test_tabs
@@ -35,4 +35,19 @@ test "nothing goes wrong however the page is prodded" {
   tab = open_plot(Plot { day, flesh: 1800 })
   tab.run_random_steps(40)
   expect tab.count(css("canvas")) == 1
+}
+
+test "through a whole summer, the cracks each morning are the ones that were shown the day before" {
+  set_time_limit(180s)
+  tab = open_tab("/")
+  tab.set_frame_rate(2)
+  for day in 0..42 {
+    if day % 5 == 4 { tab.press("w") }
+    foretold = tab.texts(css(".bar")).map(bar => bar == "✕" or (bar.to_int() else 0) > 100)
+    if tab.is_visible("Let it split") { wait(2s) }
+    tab.press("n")
+    expect tab.texts(css(".bar")).map(bar => bar == "✕") == foretold
+  }
+
+  expect tab.count(css(".bar.is-cracked")) > 0 and tab.is_visible("Fetch the rope")
 }

@@ -94,12 +94,20 @@ pub fn Game.begin_harvest(edit self) {
 
 pub fn Game.call_helper(edit self) {
   claim @morning == old @morning
+  claim if old @rope is some(before) {
+    joined = if before.is_out() { 0 } else { 1 }
+    @rope is some(after)
+      and after.helpers == before.helpers + joined
+      and (after.weight, after.grip) == (before.weight, before.grip)
+  }
 
   if edit @rope is some(rope) { rope.call_helper() }
 }
 
 // This year's result, once the turnip is out of the ground.
 pub fn Game.harvest(self) -> Harvest? {
+  claim (result is not none) == (@rope is some(pulled) and pulled.is_out())
+
   rope = try @rope
   if not rope.is_out() { return none }
   Harvest { kilos: rope.weight, cracks: @morning.cracks(), helpers: rope.helpers }

@@ -65,6 +65,12 @@ pub fn Garden.sugar(self, place: Place) -> Int {
 // the two beside it. Every crack bleeds a little from the whole root, and half of what reaches a
 // cracked patch leaks away.
 pub fn Garden.growth(self, place: Place) -> Growth {
+  // Nothing swells without a leaf to feed it.
+  claim {
+    (first, second) = neighbors_of(place)
+    @leaves[first].size + @leaves[place].size + @leaves[second].size > 0 or result == 0
+  }
+
   if @is_over() { return 0 }
   (before, after) = neighbors_of(place)
   sugar = (@sugar(before) + 4 * @sugar(place) + @sugar(after)) / 6 * (100 - 2 * @cracks()) / 100
