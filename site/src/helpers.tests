@@ -14,6 +14,8 @@ pub data Plot {
   // The patches that can't stretch the usual 1000.
   stretches: List<(Int, Int)> = [],
   cracked: List<Int> = [],
+  // The patches that are half as big again as the rest.
+  swollen: List<Int> = [],
   sister_moisture: Int = 55,
   ripeness: Int = 0,
   // The kilos, cracks and helpers of each earlier year.
@@ -21,8 +23,9 @@ pub data Plot {
 }
 
 fn Plot.patch_json(self, place: Int) -> Text {
+  flesh = if @swollen.has(place) { @flesh * 3 / 2 } else { @flesh }
   stretch = @stretches.first_where(pair => pair.0 == place).map(pair => pair.1) else 1000
-  "\{\"flesh\":{@flesh},\"skin\":{@flesh - 300},\"stretch\":{stretch},\"is_cracked\":{@cracked.has(place)}}"
+  "\{\"flesh\":{flesh},\"skin\":{flesh - 300},\"stretch\":{stretch},\"is_cracked\":{@cracked.has(place)}}"
 }
 
 pub fn Plot.json(self) -> Text {

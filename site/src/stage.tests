@@ -20,7 +20,7 @@ test "the ring shows each patch's strain beside that patch, filled as far as the
   expect color_on_stage(tab, low_x, low_y) == green
   (high_x, high_y) = shoulder(1.0, 171.0)
   expect color_on_stage(tab, high_x, high_y) != green
-  expect color_on_stage(tab, 176.0, -47.0) == amber
+  expect color_on_stage(tab, 181.8, -48.7) == amber
 }
 
 test "a crack is drawn on the patch that split, and not across from it" {
@@ -97,4 +97,25 @@ test "the scissors work on a young leaf, even where it's behind the ring" {
   expect text_of(tab, ".closeup strong").starts_with("Left neck")
   click_stage(tab, -80.0, -148.0)
   expect text_of(tab, ".chores-left") == "1 left today"
+}
+
+test "the outline bulges where the flesh has grown" {
+  tab = open_plot(Plot { swollen: [3, 4] })
+  wait(1s)
+  expect color_on_stage(tab, -165.0, 95.0).0 > 220 and color_on_stage(tab, 165.0, 95.0).0 < 150
+}
+
+test "cork is drawn on the patch that has stiffened" {
+  tab = open_plot(Plot { stretches: [(3, 450)] })
+  wait(1s)
+  expect color_on_stage(tab, -139.0, 37.0).2 < 110 and color_on_stage(tab, 139.0, 37.0).2 > 150
+}
+
+test "a parasol goes up on the side that was asked for" {
+  tab = open_plot(Plot { skies: ["scorcher"] })
+  tab.click("Shade right")
+  wait(3s)
+  stripe = (0xff, 0xf6, 0xe2)
+  expect color_on_stage(tab, 186.0, -332.0) == stripe
+    and color_on_stage(tab, -186.0, -332.0) != stripe
 }

@@ -44,3 +44,11 @@ test "a hasty second press can't run past a warning" {
   tab.press("enter")
   expect text_of(tab, ".date") == "Day 23 of 42" and text_of(tab, ".cracks") == "1"
 }
+
+test "a bar at exactly 100% reaches the dashed line, a fifth of the way down" {
+  tab = open_plot(strained)
+  wait(1s)
+  whole = tab.bounding_box(css(".bars"))
+  filled = tab.bounding_box(css(".bar:nth-of-type(5) i"))
+  expect filled.y.is_near(whole.y + whole.height / 5.0, 1.0)
+}
