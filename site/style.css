@@ -26,20 +26,69 @@ body { background: var(--paper) }
   padding: 1rem 1.25rem;
 }
 
-.masthead { grid-area: masthead; display: flex; align-items: center; justify-content: space-between; gap: 0.5rem 1rem }
-.masthead h1 { font-size: clamp(1.35rem, 2.3vw, 2rem); line-height: 1.1; color: var(--primary-text) }
+/* The frame. */
+.masthead {
+  grid-area: masthead;
+  display: flex;
+  align-items: center;
+  justify-content: space-between;
+  gap: 0.5rem 1rem;
+}
+.masthead h1 {
+  font-size: clamp(1.35rem, 2.3vw, 2rem);
+  line-height: 1.1;
+  color: var(--primary-text);
+}
 
-.stage { grid-area: stage; position: relative; overflow: hidden; border-radius: 18px; background: #bfe0ea }
+.stage {
+  grid-area: stage;
+  position: relative;
+  overflow: hidden;
+  border-radius: 18px;
+  background: #bfe0ea;
+}
 .stage canvas { position: absolute; inset: 0; width: 100%; height: 100% }
 .stage.pointing { cursor: pointer }
 
-.panel { grid-area: panel; display: flex; flex-direction: column; gap: 0.75rem; min-height: 0; margin: -4px; padding: 4px; overflow-y: auto }
+.panel {
+  grid-area: panel;
+  display: flex;
+  flex-direction: column;
+  gap: 0.75rem;
+  min-height: 0;
+  margin: -4px;
+  padding: 4px;
+  overflow-y: auto;
+}
 
-.leaflet { padding: 0.75rem 0.9rem; border: 1px solid var(--rule); border-radius: 16px; background: var(--leaflet) }
-.leaflet h2 { display: flex; align-items: center; justify-content: space-between; gap: 0.5rem; margin: 0 0 0.5rem; font-size: 1.1rem }
-.leaflet h2 small { font: 0.8rem var(--font-sans); letter-spacing: 0; color: var(--muted-foreground) }
+/* The panel. */
+.leaflet {
+  padding: 0.75rem 0.9rem;
+  border: 1px solid var(--rule);
+  border-radius: 16px;
+  background: var(--leaflet);
+}
+.leaflet h2 {
+  display: flex;
+  align-items: center;
+  justify-content: space-between;
+  gap: 0.5rem;
+  margin: 0 0 0.5rem;
+  font-size: 1.1rem;
+}
+.leaflet h2 small {
+  font: 0.8rem var(--font-sans);
+  letter-spacing: 0;
+  color: var(--muted-foreground);
+}
 
-.figures { display: grid; grid-template-columns: 1.4fr 1fr 0.8fr; gap: 0.5rem; margin: 0; padding: 0.2rem 0.9rem }
+.figures {
+  display: grid;
+  grid-template-columns: 1.4fr 1fr 0.8fr;
+  gap: 0.5rem;
+  margin: 0;
+  padding: 0.2rem 0.9rem;
+}
 .figures dt { font-size: 0.8rem; color: var(--muted-foreground) }
 .figures dd { margin: 0; font: bold 1.75rem/1.15 var(--font-heading); white-space: nowrap }
 .figures .weight { color: var(--primary-text) }
@@ -49,31 +98,103 @@ body { background: var(--paper) }
 .is-taut { --strain: #ffb627 }
 .is-splitting { --strain: #f0524c }
 
-.bars { position: relative; display: grid; grid-template-columns: repeat(12, 1fr); gap: 3px; height: clamp(3.25rem, 100dvh - 38rem, 11rem) }
-.bars::after { content: ""; position: absolute; inset: 20% 0 auto; border-top: 2px dashed #b81d18; pointer-events: none }
-.bar { position: relative; min-width: 0; height: 100%; padding: 0; overflow: hidden; border-radius: 6px; background: #f0e5cc }
+.bars {
+  position: relative;
+  display: grid;
+  grid-template-columns: repeat(12, 1fr);
+  gap: 3px;
+  height: clamp(3.25rem, 100dvh - 38rem, 11rem);
+}
+.bars::after {
+  content: "";
+  position: absolute;
+  inset: 20% 0 auto;
+  border-top: 2px dashed #b81d18;
+  pointer-events: none;
+}
+.bar {
+  position: relative;
+  min-width: 0;
+  height: 100%;
+  padding: 0;
+  overflow: hidden;
+  border-radius: 6px;
+  background: #f0e5cc;
+}
 .bar i { position: absolute; inset: auto 0 0; background: var(--strain); transition: height 0.2s }
-.bar span { position: absolute; inset: auto 0 2px; font-size: 0.7rem; font-weight: 600; text-align: center; color: #24160f }
+.bar span {
+  position: absolute;
+  inset: auto 0 2px;
+  font-size: 0.7rem;
+  font-weight: 600;
+  text-align: center;
+  color: #24160f;
+}
 .bar.is-cracked { background: repeating-linear-gradient(135deg, #d9d0c4 0 4px, #eee6d8 4px 8px) }
 .bar[aria-pressed="true"] { outline: 2px solid #33231b; outline-offset: 0 }
 .bar:focus-visible { outline: 3px solid var(--primary) }
-.bar-legend { display: flex; justify-content: space-between; margin-top: 0.2rem; font-size: 0.72rem; color: var(--muted-foreground) }
+.bar-legend {
+  display: flex;
+  justify-content: space-between;
+  margin-top: 0.2rem;
+  font-size: 0.72rem;
+  color: var(--muted-foreground);
+}
 
-.closeup { display: flex; align-items: center; justify-content: space-between; gap: 0.5rem; min-height: 2.9rem; margin-top: 0.3rem }
+.closeup {
+  display: flex;
+  align-items: center;
+  justify-content: space-between;
+  gap: 0.5rem;
+  min-height: 2.9rem;
+  margin-top: 0.3rem;
+}
 .closeup small { display: block; color: var(--muted-foreground) }
 
 .pace { display: flex; gap: 0.5rem }
 .big { flex: 1; min-height: 3rem; font-size: 1.05rem; font-weight: 600 }
 .big.alarming { background: #b81d18 }
 
+/* Chores. */
 .chores-left { flex: 1 }
 .chores { display: grid; grid-template-columns: 1fr 1fr; gap: 0.4rem }
-.chore { justify-content: flex-start; gap: 0.5rem; height: auto; min-height: 2.9rem; padding: 0.3rem 0.3rem 0.3rem 0.6rem; text-align: start; line-height: 1.2 }
+.chore {
+  justify-content: flex-start;
+  gap: 0.5rem;
+  height: auto;
+  min-height: 2.9rem;
+  padding: 0.3rem 0.3rem 0.3rem 0.6rem;
+  text-align: start;
+  line-height: 1.2;
+}
 .chore svg { flex: none; width: 1.3rem; height: 1.3rem; color: var(--primary-text) }
-.chore small { display: block; font-size: 0.72rem; font-weight: 400; color: var(--muted-foreground) }
+.chore small {
+  display: block;
+  font-size: 0.72rem;
+  font-weight: 400;
+  color: var(--muted-foreground);
+}
 
-.forecast { display: grid; grid-template-columns: repeat(6, minmax(0, 4.6rem)); gap: 0.3rem; margin: 0; padding: 0; list-style: none }
-.forecast li { display: grid; justify-items: center; gap: 1px; margin: 0; padding: 0.25rem 0; border-radius: 10px; font-size: 0.75rem; line-height: 1.2; background: #e9e5da }
+/* The forecast. */
+.forecast {
+  display: grid;
+  grid-template-columns: repeat(6, minmax(0, 4.6rem));
+  gap: 0.3rem;
+  margin: 0;
+  padding: 0;
+  list-style: none;
+}
+.forecast li {
+  display: grid;
+  justify-items: center;
+  gap: 1px;
+  margin: 0;
+  padding: 0.25rem 0;
+  border-radius: 10px;
+  font-size: 0.75rem;
+  line-height: 1.2;
+  background: #e9e5da;
+}
 .forecast small { font-size: 0.68rem; opacity: 0.8 }
 .forecast svg { width: 1.3rem; height: 1.3rem }
 .forecast .today { outline: 2px solid #33231b; font-weight: 600 }
@@ -85,28 +206,65 @@ body { background: var(--paper) }
 .forecast .sky-shower { background: #c9e0ee }
 .forecast .sky-downpour { background: #3d5478; color: #fff }
 
-.speech { grid-area: advice; display: flex; align-items: center; gap: 0.8rem; min-height: 3.6rem; margin: 0; padding: 0.3rem 1rem; border: 1px solid var(--rule); border-radius: 16px; background: var(--leaflet); font: 1.1rem/1.25 var(--font-heading) }
+/* Grandpa's advice, and the storyteller. */
+.speech {
+  grid-area: advice;
+  display: flex;
+  align-items: center;
+  gap: 0.8rem;
+  min-height: 3.6rem;
+  margin: 0;
+  padding: 0.3rem 1rem;
+  border: 1px solid var(--rule);
+  border-radius: 16px;
+  background: var(--leaflet);
+  font: 1.1rem/1.25 var(--font-heading);
+}
 .speech strong { flex: none; color: var(--primary-text) }
 .speech span { font-style: italic }
 .speech.alarming { border-color: #b81d18; background: #ffe9e2 }
 
 .panel > footer { display: flex; flex-wrap: wrap; margin-top: auto }
 .panel > footer .icon { margin-inline-start: auto }
-.ambition { gap: 0.3rem; padding: 0 0.9rem; font-size: 0.85rem; font-weight: 400; color: var(--muted-foreground) }
+.ambition {
+  gap: 0.3rem;
+  padding: 0 0.9rem;
+  font-size: 0.85rem;
+  font-weight: 400;
+  color: var(--muted-foreground);
+}
 
+/* The harvest. */
 .figures.pulling { grid-template-columns: repeat(3, auto); justify-content: space-between }
 .figures.pulling dd { font-size: 1.45rem; line-height: 1.4 }
 
 .rope { display: flex; flex-direction: column; min-height: 7rem }
 .rope h2 { flex-wrap: wrap; gap: 0 }
 .rope ol { margin: 0; padding: 0; overflow-y: auto; counter-reset: helper; list-style: none }
-.rope li { display: grid; grid-template-columns: 1.6rem 1fr auto; margin: 0; padding: 0.15rem 0; counter-increment: helper; font-variant-numeric: tabular-nums }
+.rope li {
+  display: grid;
+  grid-template-columns: 1.6rem 1fr auto;
+  margin: 0;
+  padding: 0.15rem 0;
+  counter-increment: helper;
+  font-variant-numeric: tabular-nums;
+}
 .rope li::before { content: counter(helper); color: var(--muted-foreground) }
 .rope li:last-child { font-weight: 600; color: var(--primary-text) }
 
 .verdict { display: flex; align-items: center; gap: 0.9rem; outline: none }
 .verdict h2 { margin: 0; font: bold 1.45rem var(--font-heading) }
-.rosette { display: grid; flex: none; place-items: center; width: 4rem; height: 4rem; border: 5px dotted var(--leaflet); border-radius: 50%; color: #fff; background: #5c9a43 }
+.rosette {
+  display: grid;
+  flex: none;
+  place-items: center;
+  width: 4rem;
+  height: 4rem;
+  border: 5px dotted var(--leaflet);
+  border-radius: 50%;
+  color: #fff;
+  background: #5c9a43;
+}
 .rosette svg { width: 2.1rem; height: 2.1rem }
 .prize-thanks { background: #8a7f78 }
 .prize-third { background: #c9861a }
@@ -117,6 +275,7 @@ body { background: var(--paper) }
 .next-seed { display: grid; gap: 0.4rem }
 .next-seed h2 { margin: 0 }
 
+/* The help and the almanac. */
 .book { width: min(44rem, 100vw - 1.5rem); max-width: none; background: var(--leaflet) }
 .book h2 { font: bold 1.5rem var(--font-heading); color: var(--primary-text); outline: none }
 .lessons { display: grid; grid-template-columns: auto 1fr; gap: 0.4rem 1rem }
@@ -127,9 +286,22 @@ body { background: var(--paper) }
 
 /* On a narrow screen everything is in one column, and the main button stays within reach. */
 @media (max-width: 56rem) {
-  .game { display: flex; flex-direction: column; gap: 0.5rem; height: auto; max-width: 40rem; padding: 0.6rem }
+  .game {
+    display: flex;
+    flex-direction: column;
+    gap: 0.5rem;
+    height: auto;
+    max-width: 40rem;
+    padding: 0.6rem;
+  }
   .masthead { flex-direction: column; align-items: stretch }
-  .masthead hgroup { display: flex; flex-wrap: wrap; align-items: baseline; justify-content: space-between; column-gap: 0.5rem }
+  .masthead hgroup {
+    display: flex;
+    flex-wrap: wrap;
+    align-items: baseline;
+    justify-content: space-between;
+    column-gap: 0.5rem;
+  }
   .masthead hgroup p { margin: 0; font-size: 0.8rem }
   .forecast { grid-template-columns: repeat(6, minmax(0, 1fr)); gap: 0.2rem }
   .forecast li { font-size: 0.68rem }

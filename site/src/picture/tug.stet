@@ -140,7 +140,7 @@ fn draw_confetti(pen: Pen, age: F64) {
 
 // The weight is written across the sky, above the team.
 pub fn draw_banner(pen: Pen, frame: Frame, tug: Tug) {
-  size = ramp(tug.time_out(), 0.7, 1.1) * frame.width() / 1000.0
+  size = ramp(tug.time_out(), 0.7, 1.1) * min(frame.width(), frame.height() * 1.4) / 1000.0
   if size == 0.0 { return }
   place_at(pen, frame.left + frame.width() * 0.66, frame.top * 0.6, size, -0.05, () => {
     pen.font = "bold 116px 'Iowan Old Style', 'Palatino Linotype', Palatino, Georgia, serif"
