@@ -119,6 +119,8 @@ pub fn Game.next_seed(self, virtue: Virtue) -> Seed {
 
 // A new year can only begin once the old turnip is out.
 pub fn Game.sow(edit self, virtue: Virtue, luck: u32) {
+  spec parent = old @morning.seed
+  claim @morning.seed.vigor >= parent.vigor and @morning.seed.suppleness >= parent.suppleness
   claim match old @harvest() {
     some(harvest) =>
       @earlier_years == old @earlier_years + [harvest] and @morning.seed == old @next_seed(virtue)

@@ -143,6 +143,9 @@ pub fn Garden.after_day(self) -> Garden {
   }
 
   claim every place: Place { result.patches[place].flesh >= @patches[place].flesh }
+  claim every place: Place {
+    result.patches[place].flesh == @patches[place].flesh + @growth(place)
+  }
 
   Garden {
     ..self,
