@@ -76,6 +76,7 @@ pub fn Game.pass_day(edit self) {
 // The harvest can begin on any day.
 pub fn Game.begin_harvest(edit self) {
   spec shown = old @garden()
+  claim never panics
   claim @morning.patches == old @morning.patches
   claim match old @rope {
     some(_) => identical(self, old self)

@@ -45,7 +45,7 @@ test "a year runs from seed to seed" {
 
 test "heaped soil adds to the grip" {
   var game = Game(1)
-  game.do_chore(:heap(:left))
+  game.do_chore(:heap(each(:left, :right)))
   game.begin_harvest()
   expect game.rope == Rope(1, 40)
 }

@@ -7,11 +7,15 @@ import ./outline { Place, neighbors_of, patch_count, side_of }
 import ./seed { Seed }
 import ./sister { Sister }
 import ./skin { Growth, Patch, fastest_growth, seedling_radius, stiffest }
-import ./weather { Sky, draw_summer, summer_days }
+import ./weather { Side, Sky, draw_summer, summer_days }
 
 const full_leaf = 100
 const leaf_growth = 11
 const canful = 15
+const bulk_per_kilo = 50_000_000
+
+// This is more than a turnip would weigh if it grew as fast as it could on every day.
+const heaviest = 400_000
 
 pub type Day = Int where 0 <= it <= summer_days
 pub type LeafSize = Int where 0 <= it <= full_leaf
@@ -165,15 +169,30 @@ fn Garden.patch_after_day(self, place: Place) -> Patch {
 
 pub fn Garden.cracks(self) -> Int { @patches.count(patch => patch.is_cracked) }
 
-// Each patch is a wedge of a ball. One that has cracked has wept away half of its weight.
 pub fn Garden.kilos(self) -> Int {
-  halves = @patches.sum(patch => {
-    size = patch.flesh / 10
-    size * size * size * (if patch.is_cracked { 1 } else { 2 })
-  })
+  claim never panics
+  claim 1 <= result <= heaviest
 
-  max(halves / 50_000_000, 1)
+  var bulk = 0
+  for place, patch in @patches {
+    invariant 0 <= bulk <= place * (heaviest * bulk_per_kilo / patch_count)
+
+    bulk += bulk_of(patch)
+  }
+
+  max(bulk / bulk_per_kilo, 1)
+}
+
+// Each patch is a wedge of a ball. One that has cracked has wept away half of its weight.
+fn bulk_of(patch: Patch) -> Int {
+  size = patch.flesh / 10
+  size * size * size * (if patch.is_cracked { 1 } else { 2 })
 }
 
 // How hard the ground holds on, in kilos. Heaped soil holds on too.
-pub fn Garden.grip(self) -> Int { 20 + @kilos() / 5 + 20 * (@bed.left.heap + @bed.right.heap) }
+pub fn Garden.grip(self) -> Int {
+  claim never panics
+  claim result == 20 + @kilos() / 5 + Side.all.sum(side => 20 * @bed.shelter(side).heap)
+
+  20 + @kilos() / 5 + 20 * (@bed.left.heap + @bed.right.heap)
+}

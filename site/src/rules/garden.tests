@@ -1,3 +1,5 @@
+import ./bed { Shelter }
+
 // A seedling with twelve equal leaves, under the same sky all summer.
 fn even_garden(sky: Sky, bed: Bed = Bed {}) -> Garden {
   Garden {
@@ -76,4 +78,20 @@ test "shade and soil go on the side that was asked for" {
   expect garden.has_use_for(:heap(:left)) and not garden.has_use_for(:heap(:right))
   garden.apply(:shade(:left))
   expect not garden.bed.left.is_shaded
+}
+
+test "the grip is 20 kg, a fifth of the weight, and 20 kg for each heap on either side" {
+  var patch = Patch(1600)
+  for _ in 0..17 { patch = patch.after_day(500, 1600) }
+  grips = [(0, 0), (1, 0), (0, 1), (1, 2), (2, 2)].map(((left, right)) => {
+    bed = Bed { left: Shelter { heap: left }, right: Shelter { heap: right } }
+    Garden {
+      ..even_garden(:cloudy, bed: bed),
+      day: 17,
+      patches: List.filled(patch_count, patch),
+    }.grip()
+  })
+
+  // The turnip weighs 480 kg.
+  expect grips == [116, 136, 136, 176, 196]
 }
