@@ -6,6 +6,7 @@ import ./outline { Place }
 import ./rope { Kilos, Rope }
 import ./seed { Seed }
 import ./sister { Virtue, offspring }
+import ./weather { summer_days }
 
 pub data Harvest { kilos: Kilos, cracks: Size, helpers: Size }
 pub Harvest is Json
@@ -19,6 +20,24 @@ pub type Game {
   pub readonly earlier_years: List<Harvest>,
 }
   claim @chores.size <= chores_a_day
+  // Whatever moves are added later, only a day's passing can swell, crack or mend this turnip.
+  claim every method except [pass_day, sow] {
+    @morning.patches == old @morning.patches and @morning.day == old @morning.day
+  }
+  // Once the rope is tied, nothing changes the garden, or what the helpers are pulling against.
+  claim every method except [sow] {
+    if old @rope is some(before) {
+      @morning == old @morning
+        and @chores.size <= old @chores.size
+        and @rope is some(after)
+        and (after.weight, after.grip) == (before.weight, before.grip)
+        and before.helpers <= after.helpers <= before.helpers + 1
+    }
+  }
+  // The forecast is never wrong, and the almanac is only written in between summers.
+  claim every method except [sow] {
+    @morning.weather == old @morning.weather and @earlier_years == old @earlier_years
+  }
 
 pub Game is Json
 
@@ -31,6 +50,7 @@ pub fn Game.year(self) -> Int { @earlier_years.size + 1 }
 // The garden as the player sees it, with today's chores done.
 pub fn Game.garden(self) -> Garden {
   claim result.patches == @morning.patches and result.day == @morning.day
+  claim result.weather == @morning.weather
   claim if @chores.is_empty() { result == @morning }
 
   var garden = copy @morning
@@ -38,7 +58,11 @@ pub fn Game.garden(self) -> Garden {
   garden
 }
 
-pub fn Game.is_growing(self) -> Bool { @rope is none and not @morning.is_over() }
+pub fn Game.is_growing(self) -> Bool {
+  claim result == (@rope is none and @morning.day < summer_days)
+
+  @rope is none and not @morning.is_over()
+}
 
 pub fn Game.can_do(self, chore: Chore) -> Bool {
   @is_growing() and @chores.size < chores_a_day and @garden().has_use_for(chore)
@@ -47,11 +71,17 @@ pub fn Game.can_do(self, chore: Chore) -> Bool {
 pub fn Game.do_chore(edit self, chore: Chore) {
   claim @morning == old @morning and @rope == old @rope
 
+  // A useful chore is done if the turnip is still growing and there's time for it. No other is.
+  spec is_accepted =
+    old @is_growing() and old @chores.size < chores_a_day and old @garden().has_use_for(chore)
+  claim if is_accepted { @chores == old @chores + [chore] } else { identical(self, old self) }
+
   if @can_do(chore) { @chores.push(chore) }
 }
 
 pub fn Game.undo_chore(edit self) {
   claim @morning == old @morning and @rope == old @rope
+  claim @chores == (old @chores)[..max(old @chores.size - 1, 0)]
 
   _ = @chores.pop()
 }
@@ -59,6 +89,7 @@ pub fn Game.undo_chore(edit self) {
 pub fn Game.pass_day(edit self) {
   spec shown = old @garden()
   claim if not old @is_growing() { identical(self, old self) }
+  claim if old @is_growing() { @morning == shown.after_day() and @chores.is_empty() }
 
   // The day opens just the cracks that the gauge showed, once the chores were done.
   claim if old @is_growing() {
@@ -84,6 +115,8 @@ pub fn Game.begin_harvest(edit self) {
       and rope.weight == shown.kilos()
       and rope.grip == shown.grip()
       and rope.helpers == 0
+      and @morning == shown
+      and @chores.is_empty()
   }
 
   if @rope is not none { return }
@@ -95,6 +128,7 @@ pub fn Game.begin_harvest(edit self) {
 
 pub fn Game.call_helper(edit self) {
   claim @morning == old @morning
+  claim if old @rope is none { identical(self, old self) }
   claim if old @rope is some(before) {
     joined = if before.is_out() { 0 } else { 1 }
     @rope is some(after)
@@ -108,6 +142,11 @@ pub fn Game.call_helper(edit self) {
 // This year's result, once the turnip is out of the ground.
 pub fn Game.harvest(self) -> Harvest? {
   claim (result is not none) == (@rope is some(pulled) and pulled.is_out())
+  claim if result is some(record) and @rope is some(pulled) {
+    record.kilos == pulled.weight
+      and record.helpers == pulled.helpers
+      and record.cracks == @morning.patches.count(patch => patch.is_cracked)
+  }
 
   rope = try @rope
   if not rope.is_out() { return none }
@@ -123,8 +162,11 @@ pub fn Game.sow(edit self, virtue: Virtue, luck: u32) {
   spec parent = old @morning.seed
   claim @morning.seed.vigor >= parent.vigor and @morning.seed.suppleness >= parent.suppleness
   claim match old @harvest() {
-    some(harvest) =>
-      @earlier_years == old @earlier_years + [harvest] and @morning.seed == old @next_seed(virtue)
+    some(harvest) => @earlier_years == old @earlier_years + [harvest]
+      and @morning.seed == old @next_seed(virtue)
+      and @morning.day == 0
+      and @rope is none
+      and @chores.is_empty()
     none => identical(self, old self)
   }
 

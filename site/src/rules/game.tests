@@ -50,6 +50,26 @@ test "heaped soil adds to the grip" {
   expect game.rope == Rope(1, 40)
 }
 
+test "no chore is done once the summer is over, or the rope is tied" {
+  var game = Game(1)
+  if each(false, true) {
+    game.begin_harvest()
+  } else {
+    for _ in 0..42 { game.pass_day() }
+  }
+
+  before = copy game
+  game.do_chore(each(:water, :water_sister, :shade(:left), :heap(:right), :thin(0)))
+  expect game == before
+}
+
+test "a harvest's record counts the cousins too" {
+  var game = Game { ..Game(1), rope: Rope(1500, 301) }
+  while game.harvest() is none { game.call_helper() }
+  game.sow(:vigor, 2)
+  expect game.earlier_years == [Harvest { kilos: 1500, cracks: 0, helpers: 18 }]
+}
+
 type Move = chore(Chore) | undo | pass(days: u8) | harvest | call | sow(Virtue)
 
 test "whatever is played, the game is saved and read back whole" (luck: u32, moves: List<Move>) {

@@ -116,6 +116,7 @@ pub fn Garden.has_use_for(self, chore: Chore) -> Bool {
 pub fn Garden.apply(edit self, chore: Chore) {
   // No chore touches the turnip itself, so none can crack it before the gauge has been seen.
   claim @patches == old @patches and @day == old @day
+  claim @weather == old @weather and @seed == old @seed
 
   match chore {
     :water => @bed.moisture = min(@bed.moisture + canful, 100)

@@ -45,9 +45,21 @@ pub fn Rope.is_out(self) -> Bool {
   @pull() >= @weight + @grip
 }
 
-pub fn Rope.next_helper(self) -> Helper { helper_at(@helpers) }
+pub fn Rope.next_helper(self) -> Helper {
+  claim result.strength == strength_of(@helpers + 1) - strength_of(@helpers)
 
-pub fn Rope.line(self) -> List<Helper> { List.filled_by(@helpers, helper_at) }
+  helper_at(@helpers)
+}
+
+pub fn Rope.line(self) -> List<Helper> {
+  // Each helper who is listed has the strength that their joining added to the pull.
+  claim result.size == @helpers
+  claim every position, helper in result {
+    helper.strength == strength_of(position + 1) - strength_of(position)
+  }
+
+  List.filled_by(@helpers, helper_at)
+}
 
 pub fn Rope.call_helper(edit self) {
   claim @weight == old @weight and @grip == old @grip

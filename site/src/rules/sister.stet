@@ -39,6 +39,12 @@ pub fn offspring(parent: Seed, pods: Pods, virtue: Virtue) -> Seed {
   claim result.vigor >= parent.vigor and result.suppleness >= parent.suppleness
   claim result.vigor + result.suppleness <= parent.vigor + parent.suppleness + pods
 
+  // No pod is wasted, unless the chosen virtue has reached the top grade.
+  claim match virtue {
+    :vigor => result.vigor == parent.vigor + pods or result.vigor == top_grade
+    :suppleness => result.suppleness == parent.suppleness + pods or result.suppleness == top_grade
+  }
+
   match virtue {
     :vigor => Seed { ..parent, vigor: min(parent.vigor + pods, top_grade) }
     :suppleness => Seed { ..parent, suppleness: min(parent.suppleness + pods, top_grade) }
