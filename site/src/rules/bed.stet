@@ -49,6 +49,9 @@ pub fn Bed.light_percent(self, sky: Sky, side: Side) -> Int {
 
 // How much stretch a patch gains today, or loses if it's negative.
 pub fn Bed.weathering(self, sky: Sky, place: Place) -> Int {
+  spec is_bare = not (@is_buried(place) or @shelter(side_of(place)).is_shaded)
+  claim (result < 0) == (@is_dry(sky) or (is_bare and sunshine(sky, side_of(place)) > 0))
+
   side = side_of(place)
   sun = if @is_buried(place) or @shelter(side).is_shaded { 0 } else { sunshine(sky, side) }
   drought = max(dry_below - @wetness(sky), 0)

@@ -75,6 +75,9 @@ pub fn Garden.growth(self, place: Place) -> Growth {
     @leaves[first].size + @leaves[place].size + @leaves[second].size > 0 or result == 0
   }
 
+  // A leaf that's a third grown swells its patch on any day of the summer, whatever else is wrong.
+  claim if not @is_over() and 3 * @leaves[place].size >= full_leaf { result > 0 }
+
   if @is_over() { return 0 }
   (before, after) = neighbors_of(place)
   sugar = (@sugar(before) + 4 * @sugar(place) + @sugar(after)) / 6 * (100 - 2 * @cracks()) / 100
@@ -87,6 +90,14 @@ pub fn Garden.growth(self, place: Place) -> Growth {
 
 // A patch that lags behind its neighbors makes more of its sugar, which keeps the outline smooth.
 fn Garden.appetite_percent(self, place: Place) -> Int {
+  spec own = @patches[place].flesh
+  spec beside = @patches[neighbors_of(place).0].flesh + @patches[neighbors_of(place).1].flesh
+  claim if 2 * own <= beside { 100 <= result <= 160 } else { 50 <= result <= 100 }
+
+  // Being 1% smaller or larger than the neighbors' mean is enough to make a difference.
+  claim if 2 * own * 100 <= beside * 99 { result > 100 }
+  claim if 2 * own * 100 >= beside * 101 { result < 100 }
+
   (before, after) = neighbors_of(place)
   flesh = @patches[place].flesh
   lag = @patches[before].flesh + @patches[after].flesh - 2 * flesh
@@ -145,6 +156,26 @@ pub fn Garden.after_day(self) -> Garden {
   // No crack comes as a surprise, and no warning is a false alarm.
   claim every place: Place {
     result.patches[place].is_cracked == (@patches[place].is_cracked or @strain_tonight(place) > 100)
+  }
+
+  // What the gauge showed is the strain that the day really brought, rounded up.
+  claim every place: Place {
+    before = @patches[place]
+    gap = result.patches[place].flesh - before.skin
+    (@strain_tonight(place) - 1) * before.stretch
+      < gap * 100
+      <= @strain_tonight(place) * before.stretch
+  }
+
+  // Skin stiffens in harsh weather and softens in any other, as far as it can.
+  claim every place: Place {
+    before = @patches[place].stretch
+    after = result.patches[place].stretch
+    if @bed.weathering(@sky(), place) < 0 {
+      after < before or after == stiffest
+    } else {
+      after > before or after == @seed.best_stretch()
+    }
   }
 
   claim every place: Place { result.patches[place].flesh >= @patches[place].flesh }

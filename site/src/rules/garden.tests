@@ -95,3 +95,17 @@ test "the grip is 20 kg, a fifth of the weight, and 20 kg for each heap on eithe
   // The turnip weighs 480 kg.
   expect grips == [116, 136, 136, 176, 196]
 }
+
+test "a patch that lags behind its neighbors swells faster, and one that's ahead slower" {
+  growths = [0, 900, 1000, 1100, 1500].map(grown => {
+    patches = List.filled_by(
+      patch_count,
+      place => Patch(1600).after_day(if place == 3 { grown } else { 1000 }, 1600),
+    )
+    Garden { ..even_garden(:cloudy), day: 2, patches }.growth(3)
+  })
+
+  // Beside neighbors of 2,500, its appetite is 160%, 120%, 100%, 81% and 50%, for 170 of sugar at
+  // 85%.
+  expect growths == [231, 173, 144, 117, 72]
+}

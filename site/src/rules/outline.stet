@@ -16,6 +16,9 @@ pub fn side_of(place: Place) -> Side {
 pub fn depth_of(place: Place) -> Int { min(place, patch_count - 1 - place) }
 
 pub fn neighbors_of(place: Place) -> (Place, Place) {
+  claim result.0 == if place == 0 { patch_count - 1 } else { place - 1 }
+  claim result.1 == if place == patch_count - 1 { 0 } else { place + 1 }
+
   ((place + patch_count - 1) % patch_count, (place + 1) % patch_count)
 }
 

@@ -37,10 +37,20 @@ fn alarm_for(is_cracked: Bool, percent: Int) -> Alarm {
 
 // The whole patch that's under the most strain, unless all have cracked.
 pub fn most_strained(readings: [Reading]) -> Reading? {
+  claim if result is some(worst) { readings.has(worst) and worst.alarm != :cracked }
+  claim every reading in readings {
+    reading.alarm == :cracked or (result is some(worst) and worst.percent >= reading.percent)
+  }
+
   readings.filter(reading => reading.alarm != :cracked).max_by(reading => reading.percent)
 }
 
 pub fn places_that_are(readings: [Reading], alarm: Alarm) -> List<Place> {
+  claim every reading in readings { reading.alarm != alarm or result.has(reading.place) }
+  claim every place in result {
+    any reading in readings { reading.place == place and reading.alarm == alarm }
+  }
+
   readings.filter(reading => reading.alarm == alarm).map(reading => reading.place)
 }
 
