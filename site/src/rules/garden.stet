@@ -65,10 +65,18 @@ pub fn Garden.sugar(self, place: Place) -> Int {
   leaf.size * leaf.vigor * light * @seed.sugar_percent() / 500_000
 }
 
-// How much a patch swells today. Two thirds of a leaf's sugar go to its own patch, and the rest to
-// the two beside it. Every crack bleeds a little from the whole root, and half of what reaches a
-// cracked patch leaks away.
+// Two thirds of a leaf's sugar go to its own patch, and the rest to the two beside it. Every crack
+// bleeds a little from the whole root, and half of what reaches a cracked patch leaks away.
+fn Garden.sugar_kept(self, place: Place) -> Int {
+  (before, after) = neighbors_of(place)
+  sugar = (@sugar(before) + 4 * @sugar(place) + @sugar(after)) / 6 * (100 - 2 * @cracks()) / 100
+  if @patches[place].is_cracked { sugar / 2 } else { sugar }
+}
+
+// How much a patch swells today.
 pub fn Garden.growth(self, place: Place) -> Growth {
+  claim never panics
+
   // Nothing swells without a leaf to feed it.
   claim {
     (first, second) = neighbors_of(place)
@@ -79,13 +87,8 @@ pub fn Garden.growth(self, place: Place) -> Growth {
   claim if not @is_over() and 3 * @leaves[place].size >= full_leaf { result > 0 }
 
   if @is_over() { return 0 }
-  (before, after) = neighbors_of(place)
-  sugar = (@sugar(before) + 4 * @sugar(place) + @sugar(after)) / 6 * (100 - 2 * @cracks()) / 100
-  kept = if @patches[place].is_cracked { sugar / 2 } else { sugar }
-  (kept * @appetite_percent(place) * @bed.swelling_percent(@sky()) / 10_000).clamp(
-    0,
-    fastest_growth,
-  )
+  swelling = @sugar_kept(place) * @appetite_percent(place) * @bed.swelling_percent(@sky()) / 10_000
+  swelling.clamp(0, fastest_growth)
 }
 
 // A patch that lags behind its neighbors makes more of its sugar, which keeps the outline smooth.
@@ -129,6 +132,13 @@ pub fn Garden.apply(edit self, chore: Chore) {
   claim @patches == old @patches and @day == old @day
   claim @weather == old @weather and @seed == old @seed
 
+  // Grandpa's remedies for a coming split never make any patch's strain worse.
+  spec is_remedy =
+    chore is :thin(_) or (chore is :shade(side) and not old @bed.shelter(side).is_shaded)
+  claim if is_remedy {
+    every place: Place { @strain_tonight(place) <= (old self).strain_tonight(place) }
+  }
+
   match chore {
     :water => @bed.moisture = min(@bed.moisture + canful, 100)
     :water_sister => @sister = @sister.watered()
@@ -139,10 +149,27 @@ pub fn Garden.apply(edit self, chore: Chore) {
       @sister = @sister.mulched()
     }
   }
+
+  prove every place: Place { not is_remedy or @sugar(place) <= (old self).sugar(place) }
+  prove every place: Place { not is_remedy or @growth(place) <= (old self).growth(place) } by {
+    if is_remedy { less_sugar_swells_less(old self, self, place) }
+  }
+}
+
+proof fn less_sugar_swells_less(rich: Garden, poor: Garden, place: Place) {
+  require poor.patches == rich.patches and poor.day == rich.day
+  require poor.bed.swelling_percent(poor.sky()) == rich.bed.swelling_percent(rich.sky())
+  require every leaf: Place { poor.sugar(leaf) <= rich.sugar(leaf) }
+  claim poor.growth(place) <= rich.growth(place)
+
+  prove poor.cracks() == rich.cracks()
+  prove poor.appetite_percent(place) == rich.appetite_percent(place)
+  prove 0 <= poor.sugar_kept(place) <= rich.sugar_kept(place)
 }
 
 pub fn Garden.after_day(self) -> Garden {
   proved require not @is_over()
+  claim never panics
   claim result.day == @day + 1 and result.seed == @seed and result.weather == @weather
 
   // A crack opens where the flesh has outgrown the skin by more than it can stretch, and only

@@ -10,6 +10,7 @@ pub type Alarm = easy | taut | splitting | cracked
 pub data Reading { key place: Place, percent: Int, alarm: Alarm }
 
 pub fn readings_of(garden: Garden) -> List<Reading> {
+  claim never panics
   claim result.size == patch_count
   claim every place: Place {
     result[place].place == place and result[place].percent == garden.strain_tonight(place)
