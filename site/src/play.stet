@@ -42,7 +42,18 @@ live warning = Warning { year: @game.year(), day: @garden.day, places: @splits }
 var noticed: Warning? = none
 pub live can_pass_day = @game.is_growing() and (@splits.is_empty() or @noticed == @warning)
 
+// Timers go on running in a hidden tab, where nobody can see a warning.
+var is_in_view = Window.is_visible()
+
+task watch_visibility {
+  loop {
+    await Window.wait_for(["visibilitychange"])
+    @is_in_view = Window.is_visible()
+  }
+}
+
 task notice_warning {
+  run while @is_in_view
   restart on @warning
 
   @noticed = none
