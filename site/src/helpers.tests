@@ -16,6 +16,8 @@ pub data Plot {
   cracked: List<Int> = [],
   // The patches that are half as big again as the rest.
   swollen: List<Int> = [],
+  // The leaves that aren't at their full 100.
+  leaves: List<(Int, Int)> = [],
   sister_moisture: Int = 55,
   ripeness: Int = 0,
   // The kilos, cracks and helpers of each earlier year.
@@ -28,9 +30,14 @@ fn Plot.patch_json(self, place: Int) -> Text {
   "\{\"flesh\":{flesh},\"skin\":{flesh - 300},\"stretch\":{stretch},\"is_cracked\":{@cracked.has(place)}}"
 }
 
+fn Plot.leaf_json(self, place: Int) -> Text {
+  size = @leaves.first_where(pair => pair.0 == place).map(pair => pair.1) else 100
+  "\{\"size\":{size},\"vigor\":100}"
+}
+
 pub fn Plot.json(self) -> Text {
   weather = List.filled_by(42, day => @skies.get(day - @day) else "cloudy")
-  leaves = List.filled_by(12, _ => "\{\"size\":100,\"vigor\":100}")
+  leaves = List.filled_by(12, place => @leaf_json(place))
   patches = List.filled_by(12, place => @patch_json(place))
   years = @years.map(year => "\{\"kilos\":{year.0},\"cracks\":{year.1},\"helpers\":{year.2}}")
   """

@@ -1,7 +1,7 @@
 // The ring of gauges round the outline. Each fills outward, and its outer edge is the skin's limit.
 import browser
 import ./bulb { Bulb, angle_of, patch_angle }
-import ./pen { Pen, ink, line, place_at, shape }
+import ./pen { Pen, ink, letter, line, place_at, shape }
 import ../rules/outline { Place }
 import ../rules/reading { Alarm, Reading }
 
@@ -20,6 +20,9 @@ pub fn draw_gauges(pen: Pen, bulb: Bulb, readings: [Reading], focus: Place, time
   for reading in readings { draw_gauge(pen, bulb, reading, time) }
   line(pen, ink, 6.0, band(bulb, focus, 1.0))
   line(pen, "#fff", 3.0, band(bulb, focus, 1.0))
+}
+
+pub fn draw_tags(pen: Pen, bulb: Bulb, readings: [Reading], focus: Place) {
   for reading in readings {
     if reading.alarm == :splitting or (reading.place == focus and reading.alarm == :taut) {
       draw_tag(pen, bulb, reading)
@@ -50,14 +53,15 @@ fn band(bulb: Bulb, place: Place, fullness: F64) -> Text {
 }
 
 fn draw_tag(pen: Pen, bulb: Bulb, reading: Reading) {
+  // A tag says its reading, and nothing else.
+  claim letter called
+  claim before letter(words: said) { said == "{reading.percent}%" }
+
   at = bulb.edge(angle_of(reading.place), outside: ring_end + 34.0)
   place_at(pen, at.x, at.y, 1.0, 0.0, () => {
     plate = "M-18 -12 h36 a12 12 0 0 1 0 24 h-36 a12 12 0 0 1 0 -24z"
     shape(pen, if reading.alarm == :splitting { "#b81d18" } else { ink }, plate)
     line(pen, "#fff", 1.5, plate)
-    pen.fill_style = "#fff"
-    pen.font = "bold 16px system-ui, sans-serif"
-    pen.text_align = :center
-    pen.fill_text("{reading.percent}%", 0, 5.5)
+    letter(pen, "#fff", "bold 16px system-ui, sans-serif", "{reading.percent}%", 0.0, 5.5)
   })
 }

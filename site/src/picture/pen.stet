@@ -39,3 +39,11 @@ pub fn place_at(pen: Pen, x: F64, y: F64, scale: F64, tilt: F64, draw: fn()) {
   draw()
   pen.restore()
 }
+
+// Writes words that are centered on a point of their baseline.
+pub fn letter(pen: Pen, color: Str, font: Str, words: Str, x: F64, y: F64) {
+  pen.fill_style = color
+  pen.font = font
+  pen.text_align = :center
+  pen.fill_text(words, x, y)
+}

@@ -4,7 +4,7 @@ import ./bulb { Bulb }
 import ./camera { Camera, Frame }
 import ./cast { draw_helper }
 import ./foliage { draw_foliage, draw_scissors, stalk_of }
-import ./gauge { draw_gauges }
+import ./gauge { draw_gauges, draw_tags }
 import ./land { draw_countryside, draw_soil }
 import ./motion { Motion }
 import ./pen { Pen, place_at }
@@ -66,6 +66,9 @@ fn draw_summer(pen: Pen, scene: Scene, motion: Motion) {
   if scene.can_thin {
     draw_scissors(pen, stalk_of(bulb, scene.focus, motion.leaves[scene.focus]))
   }
+
+  // The tags go on top, or the scissors could turn 117% into 17%.
+  draw_tags(pen, bulb, scene.readings, scene.focus)
 }
 
 fn draw_harvest(pen: Pen, frame: Frame, garden: Garden, tug: Tug, motion: Motion) {

@@ -1,0 +1,106 @@
+// The ring and its tags, read back from the page's canvas.
+import math { tau }
+import test_tabs { BrowserTab, css, wait }
+import ../helpers { Plot, color_on_stage, open_plot }
+
+with test_tabs
+
+const green = (0x4f, 0xc3, 0xa1)
+const amber = (0xff, 0xb6, 0x27)
+const red = (0xe5, 0x30, 0x2a)
+const warning_plate = (0xb8, 0x1d, 0x18)
+const plain_plate = (0x33, 0x23, 0x1b)
+
+// How far the middle of each patch of a Plot is from the turnip's, from the neck to the heel.
+const radii = [138.7, 149.9, 161.2, 161.9, 155.2, 159.4]
+
+// A gauge runs from 6 to 32 outside its patch, and a tag's middle is this far out.
+const tag_distance = 66.0
+
+fn beside(place: Int, outside: F64) -> (F64, F64) {
+  distance = radii[min(place, 11 - place)] + outside
+  angle = (F64(place) + 0.5) / 12.0 * tau
+  (-distance * angle.sin(), -distance * angle.cos())
+}
+
+// A letter for each of the twelve gauges, which gives its color at this percentage.
+fn ring_at(tab: BrowserTab, percent: Int) -> Text {
+  List
+    .filled_by(12, place => {
+      (x, y) = beside(place, 6.0 + 0.26 * F64(percent))
+      color = color_on_stage(tab, x, y)
+      if color == green {
+        "g"
+      } else if color == amber {
+        "a"
+      } else if color == red {
+        "r"
+      } else {
+        "."
+      }
+    })
+    .join("")
+}
+
+fn tagged(tab: BrowserTab, plate: (Int, Int, Int)) -> List<Int> {
+  List.filled_by(12, place => place).filter(place => {
+    (x, y) = beside(place, tag_distance)
+    color_on_stage(tab, x, y - 9.0) == plate
+  })
+}
+
+test "all twelve gauges are drawn, above the ground and below, each as full as its own strain" {
+  // These are at 117%, 89%, 111%, 74% and 89%, and the other whole patches are at 45%.
+  tab = open_plot(Plot {
+    stretches: [(1, 380), (4, 500), (6, 400), (8, 600), (9, 500)],
+    cracked: [3],
+  })
+
+  wait(1s)
+  expect ring_at(tab, 33) == "grg.agrggagg"
+  expect ring_at(tab, 60) == ".r..a.r.ga.."
+  expect ring_at(tab, 81) == ".r..a.r..a.."
+  expect tagged(tab, warning_plate) == [1, 6] and tagged(tab, plain_plate).is_empty()
+}
+
+test "every gauge and tag answers a chore, and its undoing" {
+  // Each patch is at 99%, and a can of water takes it to 105%.
+  tab = open_plot(Plot { stretches: List.filled_by(12, place => (place, 450)) })
+  tab.click("Water turnip")
+  wait(2s)
+  expect ring_at(tab, 60) == "rrrrrrrrrrrr" and tagged(tab, warning_plate).size == 12
+  tab.click("Undo")
+  tab.click("Right hip: 99%")
+  wait(400ms)
+  expect ring_at(tab, 60) == "aaaaaaaaaaaa" and tagged(tab, warning_plate).is_empty()
+  expect tagged(tab, plain_plate) == [7]
+}
+
+// How far the lettering on the left belly's tag reaches to the right of the tag's middle.
+fn reach_of_lettering(stretch: Int) -> Int? {
+  tab = open_plot(Plot { stretches: [(3, stretch)] })
+  wait(1s)
+  (x, y) = beside(3, tag_distance)
+  List
+    .filled_by(27, step => step)
+    .last_where(step => color_on_stage(tab, x + F64(step), y + 2.0).1 > 150)
+}
+
+// No test can read a canvas's words, and fonts differ. But a third digit takes room in any of them.
+test "a tag's figure gains its third digit just as the strain reaches 100%" {
+  // These are at 99%, 100% and 117%.
+  [some(under), some(full), some(over)] =
+    [450, 444, 380].map(reach_of_lettering) else panic("a tag is blank")
+  expect full >= under + 3 and (over - full).abs() <= 1
+}
+
+test "the scissors on a half-grown leaf don't hide a tag's first digit" {
+  tab = open_plot(Plot { stretches: [(0, 380)], leaves: [(2, 44)] })
+  tab.click(css(".bar:nth-of-type(3)"))
+  wait(1s)
+  (x, y) = beside(0, tag_distance)
+  expect color_on_stage(tab, x - 19.0, y - 9.0) == warning_plate
+
+  // The rest of the scissors' disk shows beside the tag.
+  expect color_on_stage(tab, x - 31.0, y - 13.0) == (0xff, 0xfa, 0xee)
+}
