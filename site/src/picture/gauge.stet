@@ -1,19 +1,43 @@
 // The ring of gauges round the outline. Each fills outward, and its outer edge is the skin's limit.
 import browser
 import ./bulb { Bulb, angle_of, patch_angle }
+import ./geometry { Point }
 import ./pen { Pen, ink, letter, line, place_at, shape }
-import ../rules/outline { Place }
+import ../rules/outline { Place, patch_count }
 import ../rules/reading { Alarm, Reading }
 
 const ring_start = 6.0
 const ring_width = 26.0
 pub const ring_end = ring_start + ring_width
+const tag_distance = ring_end + 34.0
+
+// Half of a tag's width and height, with a little to spare.
+const tag_room = Point { x: 34.0, y: 16.0 }
 
 table color_of(alarm: Alarm) -> Str {
   :easy      => "#4fc3a1"
   :taut      => "#ffb627"
   :splitting => "#e5302a"
   :cracked   => "#8a7f78"
+}
+
+// How far the ring and its tags can reach from the turnip's middle.
+pub data Extent { up: F64 = 0.0, down: F64 = 0.0, sideways: F64 = 0.0 }
+
+pub fn ring_extent(bulb: Bulb) -> Extent {
+  tags = List.filled_by(patch_count, place => bulb.edge(angle_of(place), outside: tag_distance))
+  rim = List.filled_by(4 * patch_count, step => {
+    bulb.edge(F64(step) / 4.0 * patch_angle, outside: ring_end)
+  })
+
+  var extent = Extent {}
+  for point in tags + rim {
+    extent.up = max(extent.up, tag_room.y - point.y)
+    extent.down = max(extent.down, tag_room.y + point.y)
+    extent.sideways = max(extent.sideways, tag_room.x + point.x.abs())
+  }
+
+  extent
 }
 
 pub fn draw_gauges(pen: Pen, bulb: Bulb, readings: [Reading], focus: Place, time: F64) {
@@ -57,7 +81,7 @@ fn draw_tag(pen: Pen, bulb: Bulb, reading: Reading) {
   claim letter called
   claim before letter(words: said) { said == "{reading.percent}%" }
 
-  at = bulb.edge(angle_of(reading.place), outside: ring_end + 34.0)
+  at = bulb.edge(angle_of(reading.place), outside: tag_distance)
   place_at(pen, at.x, at.y, 1.0, 0.0, () => {
     plate = "M-18 -12 h36 a12 12 0 0 1 0 24 h-36 a12 12 0 0 1 0 -24z"
     shape(pen, if reading.alarm == :splitting { "#b81d18" } else { ink }, plate)

@@ -15,7 +15,7 @@ const plain_plate = (0x33, 0x23, 0x1b)
 const radii = [138.7, 149.9, 161.2, 161.9, 155.2, 159.4]
 
 // A gauge runs from 6 to 32 outside its patch, and a tag's middle is this far out.
-const tag_distance = 66.0
+const to_tag = 66.0
 
 fn beside(place: Int, outside: F64) -> (F64, F64) {
   distance = radii[min(place, 11 - place)] + outside
@@ -44,7 +44,7 @@ fn ring_at(tab: BrowserTab, percent: Int) -> Text {
 
 fn tagged(tab: BrowserTab, plate: (Int, Int, Int)) -> List<Int> {
   List.filled_by(12, place => place).filter(place => {
-    (x, y) = beside(place, tag_distance)
+    (x, y) = beside(place, to_tag)
     color_on_stage(tab, x, y - 9.0) == plate
   })
 }
@@ -80,7 +80,7 @@ test "every gauge and tag answers a chore, and its undoing" {
 fn reach_of_lettering(stretch: Int) -> Int? {
   tab = open_plot(Plot { stretches: [(3, stretch)] })
   wait(1s)
-  (x, y) = beside(3, tag_distance)
+  (x, y) = beside(3, to_tag)
   List
     .filled_by(27, step => step)
     .last_where(step => color_on_stage(tab, x + F64(step), y + 2.0).1 > 150)
@@ -98,9 +98,25 @@ test "the scissors on a half-grown leaf don't hide a tag's first digit" {
   tab = open_plot(Plot { stretches: [(0, 380)], leaves: [(2, 44)] })
   tab.click(css(".bar:nth-of-type(3)"))
   wait(1s)
-  (x, y) = beside(0, tag_distance)
+  (x, y) = beside(0, to_tag)
   expect color_on_stage(tab, x - 19.0, y - 9.0) == warning_plate
 
   // The rest of the scissors' disk shows beside the tag.
   expect color_on_stage(tab, x - 31.0, y - 13.0) == (0xff, 0xfa, 0xee)
+}
+
+test "a long turnip's heels have their tags above the bottom of the canvas" {
+  tab = open_plot(Plot { flesh: 17_000, swollen: [5, 6], stretches: [(5, 350), (6, 350)] })
+  wait(1s)
+  box = tab.bounding_box(css("canvas"))
+
+  // The view has backed away to about 0.68 pixels a unit, and the tags are 82 units to each side.
+  for across in [-56.0, 56.0] {
+    column = List.filled_by(
+      40,
+      up => tab.color_at(css("canvas"), box.width / 2.0 + across, box.height - 1.0 - F64(up)),
+    )
+    expect column.find_where(color => (color.r, color.g, color.b) == warning_plate) is some(up)
+      and up > 2
+  }
 }
