@@ -7,10 +7,14 @@ import ./keys
 import ./panel/harvest { HarvestPanel }
 import ./panel/summer { SummerPanel }
 import ./play
+import ./rules/game { Game }
 import ./rules/weather { summer_days }
 import ./sound
 import ./speech { Speech }
 import ./stage { Stage }
+
+// No button or key can pass a day without going through the pause for a warning.
+claim never uses Game.pass_day except [play.pass_day]
 
 view Page() {
   live day = if play.game.is_growing() {

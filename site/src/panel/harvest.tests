@@ -67,3 +67,24 @@ test "a neglected sister still gives a seed" {
   tab.click("Sow her seed")
   expect text_of(tab, "hgroup p") == "Year 2 · Day 1 of 42"
 }
+
+test "a giant takes the whole household and some cousins, and the heaps hold it back too" {
+  tab = open_plot(Plot { day: 41, flesh: 14_000, cracked: [7] })
+  tab.set_frame_rate(2)
+  tab.click("Heap right")
+  tab.click("Heap left")
+  tab.click("Harvest early")
+  tab.click("Fetch the rope")
+
+  // It weighs 1,262, and the grip is 20 + 252 + 40. One cousin brings the pull to 1,400.
+  call_helpers(tab, 15)
+  expect text_of(tab, ".figures dd") == "1,262 kg | ? | 1,400 kg"
+  call_helpers(tab, 1)
+  expect text_of(tab, ".figures dd") == "1,262 kg | 312 kg | 1,600 kg"
+  strengths = [90, 70, 45, 40, 20, 5, 130, 110, 60, 55, 15, 100, 220, 240, 200, 200]
+  expect tab.texts(css(".rope li span:last-child")) == strengths.map(kilos => "+{kilos} kg")
+  expect text_of(tab, ".speech span") == "A distant cousin took hold, and out came the turnip!"
+  expect text_of(tab, ".verdict p") == "It took 9 relatives and 7 pets, and came up with 1 crack."
+  tab.click("Almanac")
+  expect text_of(tab, "tbody td") == "1 | 1262 | 1 | 16 | County champion"
+}
