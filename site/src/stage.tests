@@ -119,3 +119,24 @@ test "a parasol goes up on the side that was asked for" {
   expect color_on_stage(tab, 186.0, -332.0) == stripe
     and color_on_stage(tab, -186.0, -332.0) != stripe
 }
+
+test "Grandma is drawn on the rope once she's called, and not before" {
+  tab = open_plot(Plot { day: 42 })
+  tab.click("Fetch the rope")
+  for is_called in [false, true] {
+    tab.click(css("#onward"))
+    wait(3s)
+
+    // This row is just above the ground, where her blue skirt is.
+    box = tab.bounding_box(css("canvas"))
+    row = List.filled_by(
+      30,
+      step => tab.color_at(
+        css("canvas"),
+        box.width * (0.6 + F64(step) / 100.0),
+        box.height * 0.675,
+      ),
+    )
+    expect row.any(color => (color.r, color.g, color.b) == (0x2f, 0x6f, 0x8e)) == is_called
+  }
+}

@@ -88,3 +88,11 @@ test "a giant takes the whole household and some cousins, and the heaps hold it 
   tab.click("Almanac")
   expect text_of(tab, "tbody td") == "1 | 1262 | 1 | 16 | County champion"
 }
+
+test "a yes to an early harvest doesn't pull up a seedling that another tab has since sown" {
+  tab = open_plot(Plot {})
+  tab.click("Harvest early")
+  tab.store(:local, "turnip", Plot { day: 1, flesh: 1800, years: [(480, 0, 10)] }.json())
+  tab.click("Fetch the rope")
+  expect text_of(tab, "hgroup p") == "Year 2 · Day 2 of 42"
+}

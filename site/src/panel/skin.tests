@@ -52,3 +52,11 @@ test "a bar at exactly 100% reaches the dashed line, a fifth of the way down" {
   filled = tab.bounding_box(css(".bar:nth-of-type(5) i"))
   expect filled.y.is_near(whole.y + whole.height / 5.0, 1.0)
 }
+
+test "a bar that will split rises past the dashed line" {
+  // This one is at 111%, of the 125% that there's room for.
+  tab = open_plot(Plot { stretches: [(4, 400)] })
+  wait(1s)
+  whole = tab.bounding_box(css(".bars"))
+  expect tab.bounding_box(css(".bar:nth-of-type(5) i")).height.is_near(whole.height * 0.88, 1.0)
+}

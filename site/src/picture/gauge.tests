@@ -60,6 +60,11 @@ test "all twelve gauges are drawn, above the ground and below, each as full as i
   expect ring_at(tab, 33) == "grg.agrggagg"
   expect ring_at(tab, 60) == ".r..a.r.ga.."
   expect ring_at(tab, 81) == ".r..a.r..a.."
+
+  // A splitting patch overflows its gauge. The picked one has an outline there, so pick another.
+  tab.click("Left neck: 45%")
+  wait(400ms)
+  expect ring_at(tab, 109) == ".r....r....."
   expect tagged(tab, warning_plate) == [1, 6] and tagged(tab, plain_plate).is_empty()
 }
 
@@ -119,4 +124,20 @@ test "a long turnip's heels have their tags above the bottom of the canvas" {
     expect column.find_where(color => (color.r, color.g, color.b) == warning_plate) is some(up)
       and up > 2
   }
+}
+
+test "each of the twelve patches shows its own crack" {
+  cracked: List<Int> = each([0, 2, 4, 6, 8, 10], [1, 3, 5, 7, 9, 11])
+  tab = open_plot(Plot { cracked })
+  wait(1s)
+  gashes = List.filled_by(12, place => place).filter(place => {
+    // A vein of sugar is drawn across each gash, so one point isn't enough.
+    [-2.0, -10.0].any(outside => {
+      (x, y) = beside(place, outside)
+      color_on_stage(tab, x, y) == (0x4a, 0x24, 0x18)
+    })
+  })
+
+  expect gashes == cracked
+  expect tab.name_of(css("canvas")) == "A turnip of 360 kg, with 6 cracks"
 }

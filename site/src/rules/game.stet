@@ -4,7 +4,7 @@ import ./chore { Chore, chores_a_day }
 import ./garden { Garden }
 import ./outline { Place }
 import ./rope { Kilos, Rope }
-import ./seed { Seed }
+import ./seed { Seed, top_grade }
 import ./sister { Virtue, offspring }
 import ./weather { summer_days }
 
@@ -154,6 +154,11 @@ pub fn Game.harvest(self) -> Harvest? {
 }
 
 pub fn Game.next_seed(self, virtue: Virtue) -> Seed {
+  // Every pod that the sister ripened is a grade, until the top one.
+  spec gain = result.vigor + result.suppleness - @morning.seed.vigor - @morning.seed.suppleness
+  spec chosen = if virtue == :vigor { result.vigor } else { result.suppleness }
+  claim gain == @morning.sister.pods() or (chosen == top_grade and gain < @morning.sister.pods())
+
   offspring(@morning.seed, @morning.sister.pods(), virtue)
 }
 

@@ -18,3 +18,9 @@ pub fn next_prize(kilos: Int) -> Prize? { Prize.all.first_where(prize => prize.k
 
 expect prize_for(599) == :second and next_prize(599) == :first
 expect prize_for(600) == :first and next_prize(1800) is none
+
+test "each prize begins at its own weight" {
+  for rank, kilos in [150, 300, 450, 600, 1000, 1800] {
+    expect Int(prize_for(kilos - 1)) == rank and Int(prize_for(kilos)) == rank + 1
+  }
+}
