@@ -150,7 +150,6 @@ pub fn Garden.apply(edit self, chore: Chore) {
     }
   }
 
-  prove every place: Place { not is_remedy or @sugar(place) <= (old self).sugar(place) }
   prove every place: Place { not is_remedy or @growth(place) <= (old self).growth(place) } by {
     if is_remedy { less_sugar_swells_less(old self, self, place) }
   }

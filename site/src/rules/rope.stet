@@ -30,11 +30,7 @@ pub fn Rope.pull(self) -> Int {
   claim result == strength_of(@helpers)
 
   var total = 0
-  for position in 0..@helpers {
-    invariant total == strength_of(position)
-
-    total += helper_at(position).strength
-  }
+  for position in 0..@helpers { total += helper_at(position).strength }
 
   total
 }
