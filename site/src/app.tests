@@ -51,3 +51,10 @@ test "through a whole summer, the cracks each morning are the ones that were sho
 
   expect tab.count(css(".bar.is-cracked")) > 0 and tab.is_visible("Fetch the rope")
 }
+
+test "a warning shows in a window that's too short for the ring, as a zoomed one is" {
+  tab = open_plot(Plot { stretches: [(5, 400)] })
+  tab.resize(640, 360)
+  warning = tab.bounding_box(css(".speech.alarming"))
+  expect warning.y + warning.height <= 360.0
+}
