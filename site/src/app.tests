@@ -58,3 +58,19 @@ test "a warning shows in a window that's too short for the ring, as a zoomed one
   warning = tab.bounding_box(css(".speech.alarming"))
   expect warning.y + warning.height <= 360.0
 }
+
+test "a warning is wholly in the window, whatever its size and however far it's scrolled" {
+  set_time_limit(120s)
+  tab = open_plot(Plot { stretches: [(1, 400), (10, 400)] })
+  tab.set_frame_rate(1)
+  for width in [320, 640, 896, 897, 1280] {
+    for height in [280, 430, 700] {
+      tab.resize(width, height)
+      for scroll in [-2000.0, 300.0, 2000.0] {
+        tab.scroll_by(css("main"), 0.0, scroll)
+        warning = tab.bounding_box(css(".speech.alarming"))
+        expect 0.0 <= warning.y and warning.y + warning.height <= F64(height)
+      }
+    }
+  }
+}
