@@ -19,8 +19,8 @@ body { background: var(--paper) }
   display: grid;
   grid-template: "masthead panel" auto "stage panel" minmax(0, 1fr) "advice panel" auto / minmax(0, 1fr) 23rem;
   gap: 0.75rem 1.25rem;
+  /* The page never scrolls in this layout, so a warning is always in the window. */
   height: 100dvh;
-  min-height: 32rem;
   max-width: 110rem;
   margin: 0 auto;
   padding: 1rem 1.25rem;
@@ -308,6 +308,9 @@ body { background: var(--paper) }
   .stage { height: min(88vw, 28rem) }
   .speech { display: block; min-height: 4.3rem; padding: 0.4rem 0.7rem; font-size: 0.92rem }
   .speech strong { margin-inline-end: 0.5rem }
+  /* The ring and the bars can be scrolled out of sight, so a warning stays in the window. */
+  .speech.alarming { position: sticky; inset-block: 0.25rem; z-index: 2 }
+  html { scroll-padding-top: 5rem }
   .panel { gap: 0.5rem; overflow: visible }
   .figures { padding-block: 0 }
   .figures dd { font-size: 1.4rem }
