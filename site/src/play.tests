@@ -100,6 +100,14 @@ test "time in a hidden tab doesn't count toward the pause" {
   expect lets_day_pass(tab)
 }
 
+test "time spent reading the help doesn't count toward the pause" {
+  tab = open_on_warning()
+  tab.click("How to play")
+  wait(1s)
+  tab.press("escape")
+  expect not lets_day_pass(tab)
+}
+
 test "a chore in another tab can't cause a crack that this one never showed" {
   tab = open_plot(Plot { stretches: [(1, 450)] })
   watered = Plot { stretches: [(1, 450)], moisture: 70 }
