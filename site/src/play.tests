@@ -108,6 +108,20 @@ test "time spent reading the help doesn't count toward the pause" {
   expect not lets_day_pass(tab)
 }
 
+test "the whole pause is owed after any dialog, even for a warning that came while it was open" {
+  set_time_limit(120s)
+  tab = open_plot(Plot { stretches: each([], [(1, 400)]) })
+  tab.set_frame_rate(10)
+  tab.click(each("How to play", "Almanac", "Harvest early"))
+  tab.store(:local, "turnip", Plot { stretches: [(1, 400)] }.json())
+  wait(1s)
+  tab.press("escape")
+  wait(700ms)
+  expect not lets_day_pass(tab)
+  wait(300ms)
+  expect lets_day_pass(tab)
+}
+
 test "a chore in another tab can't cause a crack that this one never showed" {
   tab = open_plot(Plot { stretches: [(1, 450)] })
   watered = Plot { stretches: [(1, 450)], moisture: 70 }
