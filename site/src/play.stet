@@ -42,18 +42,27 @@ live warning = Warning { year: @game.year(), day: @garden.day, places: @splits }
 var noticed: Warning? = none
 pub live can_pass_day = @game.is_growing() and (@splits.is_empty() or @noticed == @warning)
 
-// Timers go on running in a hidden tab, where nobody can see a warning.
-var is_in_view = Window.is_visible()
+// Timers go on running in a hidden tab and behind a dialog, where nobody can see a warning.
+var is_tab_visible = Window.is_visible()
+var is_covered = false
 
 task watch_visibility {
   loop {
     await Window.wait_for(["visibilitychange"])
-    @is_in_view = Window.is_visible()
+    @is_tab_visible = Window.is_visible()
+  }
+}
+
+task watch_dialogs {
+  any_dialog = "dialog[open]"
+  loop {
+    @is_covered = not Window.find(any_dialog, "open").is_empty()
+    await Window.wait_for_match(any_dialog)
   }
 }
 
 task notice_warning {
-  run while @is_in_view
+  run while @is_tab_visible and not @is_covered
   restart on @warning
 
   @noticed = none
