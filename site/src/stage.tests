@@ -99,6 +99,25 @@ test "the scissors work on a young leaf, even where it's behind the ring" {
   expect text_of(tab, ".chores-left") == "1 left today"
 }
 
+test "a young leaf's scissors neither hide the next patch's red gauge, nor take a click on it" {
+  tab = open_plot(Plot { stretches: [(1, 380)], leaves: [(0, 11)] })
+  tab.click(css(".bar:nth-of-type(1)"))
+  wait(400ms)
+  expect color_on_stage(tab, -92.0, -143.0) == red
+  click_stage(tab, -92.0, -143.0)
+  expect text_of(tab, ".closeup strong").starts_with("Left shoulder")
+  expect text_of(tab, ".chores-left") == "2 left today"
+}
+
+test "a click on a tag picks its own patch, and leaves the leaf behind it alone" {
+  tab = open_plot(Plot { stretches: [(1, 400)] })
+  tab.click("Right hip: 45%")
+  (x, y) = shoulder(-1.0, 216.0)
+  for _ in 0..2 { click_stage(tab, x, y) }
+  expect text_of(tab, ".closeup strong") == "Left shoulder: 111%, will split"
+  expect text_of(tab, ".chores-left") == "2 left today"
+}
+
 test "the outline bulges where the flesh has grown" {
   tab = open_plot(Plot { swollen: [3, 4] })
   wait(1s)
