@@ -3,6 +3,7 @@ import browser
 import ./flourish
 import ./picture/camera { Camera }
 import ./picture/effects { draw_effect }
+import ./picture/gauge { tagged_places }
 import ./picture/motion { Motion }
 import ./picture/scene { Scene, draw_scene }
 import ./picture/target { Target, target_at }
@@ -55,7 +56,8 @@ fn fit(canvas: HTMLCanvasElement) -> Camera {
 fn target_of(event: PointerEvent) -> Target? {
   if play.game.rope is not none { return none }
   point = Camera(event.width, event.height, @motion).to_stage(event.x, event.y)
-  target_at(@motion, point, if @scene.can_thin { play.focus } else { none })
+  tagged = tagged_places(play.readings, play.focus)
+  target_at(@motion, point, tagged, if @scene.can_thin { play.focus } else { none })
 }
 
 // A click picks a patch or its leaf, and a click on the leaf that's already picked thins it.

@@ -88,14 +88,16 @@ test "one click picks a leaf, and a second thins it" {
   expect text_of(tab, ".chores-left") == "1 left today"
 }
 
-test "the scissors work on a young leaf, even where it's behind the ring" {
+test "the scissors work on a young leaf, even one that's behind the ring" {
   tab = open_plot(Plot {})
   tab.click("Thin its leaf")
   tab.click("Next day")
   wait(2s)
   click_stage(tab, -40.0, -150.0)
   expect text_of(tab, ".closeup strong").starts_with("Left neck")
-  click_stage(tab, -80.0, -148.0)
+
+  // They've risen to just above the ring.
+  click_stage(tab, -85.0, -187.0)
   expect text_of(tab, ".chores-left") == "1 left today"
 }
 

@@ -3,16 +3,14 @@ import browser
 import ./bulb { Bulb }
 import ./geometry { Point, ramp, rgb, scatter }
 import ./motion { Motion }
-import ./pen { Pen, dot, ink, line, place_at, shape }
+import ./pen { Pen, line, place_at, shape }
 import ../rules/outline { Place, depth_of, patch_count }
 
 // The tilt is clockwise from straight up.
 pub data Stalk { base: Point, tilt: F64, length: F64 }
 
 // The middle of the leaf's blade.
-pub fn Stalk.blade(self) -> Point {
-  Point { x: @base.x + 0.76 * @length * @tilt.sin(), y: @base.y - 0.76 * @length * @tilt.cos() }
-}
+pub fn Stalk.blade(self) -> Point { @base.moved(@tilt, 0.76 * @length) }
 
 pub fn stalk_of(bulb: Bulb, place: Place, size: F64) -> Stalk {
   spread = (F64(place) + 0.5) / F64(patch_count) * 2.0 - 1.0
@@ -41,23 +39,6 @@ pub fn draw_foliage(pen: Pen, bulb: Bulb, motion: Motion, picked: Place?) {
       draw_leaf(pen, if picked == place { "#8ccb4f" } else { color })
     })
   }
-}
-
-pub const scissors_radius = 16.5
-
-// Marks the leaf that a click would thin.
-pub fn draw_scissors(pen: Pen, stalk: Stalk) {
-  at = stalk.blade()
-  place_at(pen, at.x, at.y, 1.0, 0.0, () => {
-    dot(pen, ink, 0.0, 0.0, scissors_radius)
-    dot(pen, "#fffaee", 0.0, 0.0, scissors_radius - 1.5)
-    line(
-      pen,
-      ink,
-      2.0,
-      "M-4 -3 L8 8 M-4 3 L8 -8 M-4 -3 a3 3 0 1 0 -0.1 0.1 M-4 3 a3 3 0 1 1 -0.1 -0.1",
-    )
-  })
 }
 
 // A lobed leaf, 100 long, that points up from the origin.

@@ -8,7 +8,10 @@ import ../rules/reading { Alarm, Reading }
 
 const ring_start = 6.0
 const ring_width = 26.0
-pub const ring_end = ring_start + ring_width
+const ring_end = ring_start + ring_width
+
+// A splitting patch's gauge overflows, and throbs out to here.
+const overflow_end = ring_start + 1.45 * ring_width
 const tag_distance = ring_end + 34.0
 
 // Half of a tag's width and height, with a little to spare.
@@ -25,7 +28,7 @@ table color_of(alarm: Alarm) -> Str {
 pub data Extent { up: F64 = 0.0, down: F64 = 0.0, sideways: F64 = 0.0 }
 
 pub fn ring_extent(bulb: Bulb) -> Extent {
-  tags = List.filled_by(patch_count, place => bulb.edge(angle_of(place), outside: tag_distance))
+  tags = List.filled_by(patch_count, place => tag_spot(bulb, place))
   rim = List.filled_by(4 * patch_count, step => {
     bulb.edge(F64(step) / 4.0 * patch_angle, outside: ring_end)
   })
@@ -40,6 +43,32 @@ pub fn ring_extent(bulb: Bulb) -> Extent {
   extent
 }
 
+fn tag_spot(bulb: Bulb, place: Place) -> Point { bulb.edge(angle_of(place), outside: tag_distance) }
+
+fn has_tag(reading: Reading, focus: Place) -> Bool {
+  reading.alarm == :splitting or (reading.place == focus and reading.alarm == :taut)
+}
+
+pub fn tagged_places(readings: [Reading], focus: Place) -> List<Place> {
+  readings.filter(reading => has_tag(reading, focus)).map(reading => reading.place)
+}
+
+// The patch whose tag, gauge or flesh is at this point.
+pub fn patch_at(bulb: Bulb, tagged: [Place], point: Point) -> Place? {
+  for place in reverse tagged {
+    tag = tag_spot(bulb, place)
+    if (point.x - tag.x).abs() <= tag_room.x and (point.y - tag.y).abs() <= tag_room.y {
+      return place
+    }
+  }
+
+  middle = Point { x: 0.0, y: 0.0 }
+  angle = (-point.x).atan2(-point.y)
+  rim = bulb.edge(angle, outside: overflow_end)
+  if point.distance_to(middle) > rim.distance_to(middle) { return none }
+  (angle / patch_angle).floor().to_int_clamped().floor_mod(patch_count)
+}
+
 pub fn draw_gauges(pen: Pen, bulb: Bulb, readings: [Reading], focus: Place, time: F64) {
   for reading in readings { draw_gauge(pen, bulb, reading, time) }
   line(pen, ink, 6.0, band(bulb, focus, 1.0))
@@ -48,9 +77,7 @@ pub fn draw_gauges(pen: Pen, bulb: Bulb, readings: [Reading], focus: Place, time
 
 pub fn draw_tags(pen: Pen, bulb: Bulb, readings: [Reading], focus: Place) {
   for reading in readings {
-    if reading.alarm == :splitting or (reading.place == focus and reading.alarm == :taut) {
-      draw_tag(pen, bulb, reading)
-    }
+    if has_tag(reading, focus) { draw_tag(pen, bulb, reading) }
   }
 }
 
@@ -81,7 +108,7 @@ fn draw_tag(pen: Pen, bulb: Bulb, reading: Reading) {
   claim letter called
   claim before letter(words: said) { said == "{reading.percent}%" }
 
-  at = bulb.edge(angle_of(reading.place), outside: tag_distance)
+  at = tag_spot(bulb, reading.place)
   place_at(pen, at.x, at.y, 1.0, 0.0, () => {
     plate = "M-18 -12 h36 a12 12 0 0 1 0 24 h-36 a12 12 0 0 1 0 -24z"
     shape(pen, if reading.alarm == :splitting { "#b81d18" } else { ink }, plate)

@@ -106,8 +106,8 @@ test "the scissors on a half-grown leaf don't hide a tag's first digit" {
   (x, y) = beside(0, to_tag)
   expect color_on_stage(tab, x - 19.0, y - 9.0) == warning_plate
 
-  // The rest of the scissors' disk shows beside the tag.
-  expect color_on_stage(tab, x - 31.0, y - 13.0) == (0xff, 0xfa, 0xee)
+  // The scissors' disk shows above the tag.
+  expect color_on_stage(tab, x - 22.0, y - 45.0) == (0xff, 0xfa, 0xee)
 }
 
 test "a long turnip's heels have their tags above the bottom of the canvas" {

@@ -4,6 +4,11 @@ pub data Point { x: F64, y: F64 }
 
 pub fn Point.distance_to(self, other: Point) -> F64 { (@x - other.x).hypot(@y - other.y) }
 
+// The heading is clockwise from straight up.
+pub fn Point.moved(self, heading: F64, distance: F64) -> Point {
+  Point { x: @x + distance * heading.sin(), y: @y - distance * heading.cos() }
+}
+
 pub fn blend(from: F64, to: F64, amount: F64) -> F64 { from + (to - from) * amount }
 
 // Rises smoothly from 0 to 1 as the value goes from `start` to `end`.

@@ -3,12 +3,13 @@ import browser
 import ./bulb { Bulb }
 import ./camera { Camera, Frame }
 import ./cast { draw_helper }
-import ./foliage { draw_foliage, draw_scissors, stalk_of }
-import ./gauge { draw_gauges, draw_tags }
+import ./foliage { draw_foliage }
+import ./gauge { draw_gauges, draw_tags, tagged_places }
 import ./land { draw_countryside, draw_soil }
 import ./motion { Motion }
 import ./pen { Pen, place_at }
 import ./people { Pose }
+import ./scissors { draw_scissors, scissors_spot }
 import ./shelter { draw_mound, draw_parasol }
 import ./sister_plant { draw_sister }
 import ./sky { draw_rain, draw_sky }
@@ -62,12 +63,12 @@ fn draw_summer(pen: Pen, scene: Scene, motion: Motion) {
   draw_foliage(pen, bulb, motion, scene.focus)
   draw_turnip(pen, bulb, scene.garden, mood_of(scene.readings), motion.time)
   draw_sugar(pen, bulb, scene.garden, motion.time)
-  draw_gauges(pen, bulb, scene.readings, scene.focus, motion.time)
   if scene.can_thin {
-    draw_scissors(pen, stalk_of(bulb, scene.focus, motion.leaves[scene.focus]))
+    tagged = tagged_places(scene.readings, scene.focus)
+    draw_scissors(pen, scissors_spot(motion, scene.focus, tagged))
   }
 
-  // The tags go on top, or the scissors could turn 117% into 17%.
+  draw_gauges(pen, bulb, scene.readings, scene.focus, motion.time)
   draw_tags(pen, bulb, scene.readings, scene.focus)
 }
 

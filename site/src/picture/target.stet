@@ -1,25 +1,20 @@
 // Works out what's under the pointer.
-import ./bulb { patch_angle }
-import ./foliage { scissors_radius, stalk_of }
-import ./gauge { ring_end }
+import ./foliage { stalk_of }
+import ./gauge { patch_at }
 import ./geometry { Point }
 import ./motion { Motion }
+import ./scissors { scissors_radius, scissors_spot }
 import ../rules/outline { Place, patch_count }
 
 pub type Target = patch(Place) | leaf(Place)
 
-// The scissors come first, since those on a young leaf are drawn over the ring.
-pub fn target_at(motion: Motion, point: Point, scissors_on: Place?) -> Target? {
+// The ring and its tags come first, since they're drawn over the leaves.
+pub fn target_at(motion: Motion, point: Point, tagged: [Place], scissors_on: Place?) -> Target? {
   bulb = motion.bulb()
+  if patch_at(bulb, tagged, point) is some(patch) { return :patch(patch) }
   if scissors_on is some(picked) {
-    scissors = stalk_of(bulb, picked, motion.leaves[picked]).blade()
+    scissors = scissors_spot(motion, picked, tagged)
     if point.distance_to(scissors) <= scissors_radius { return :leaf(picked) }
-  }
-
-  middle = Point { x: 0.0, y: 0.0 }
-  angle = (-point.x).atan2(-point.y)
-  if point.distance_to(middle) <= bulb.edge(angle, outside: ring_end).distance_to(middle) {
-    return :patch((angle / patch_angle).floor().to_int_clamped().floor_mod(patch_count))
   }
 
   stalks =

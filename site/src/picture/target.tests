@@ -38,7 +38,23 @@ test "a click on any gauge or tag picks its patch, whatever the shape and the pi
   motion = turnip(first, rest, leaf)
   for place in 0..12 {
     for point in points_on_gauge(motion, place) + points_on_tag(motion, place) {
-      expect target_at(motion, point, picked) == :patch(place)
+      expect target_at(motion, point, [place], picked) == :patch(place)
     }
+  }
+}
+
+test "the scissors are clear of every gauge and tag, and a click on them is for their leaf" (
+  first: List<Flesh>,
+  rest: Flesh,
+  leaf: LeafSize,
+  picked: Place,
+  tagged: List<Place>,
+) {
+  motion = turnip(first, rest, leaf)
+  scissors = scissors_spot(motion, picked, tagged)
+  expect target_at(motion, scissors, tagged, picked) == :leaf(picked)
+  for place in 0..12 {
+    tag: List<Point> = if tagged.has(place) { points_on_tag(motion, place) } else { [] }
+    for point in points_on_gauge(motion, place) + tag { expect point.distance_to(scissors) > 16.5 }
   }
 }
