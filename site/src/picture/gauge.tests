@@ -141,3 +141,15 @@ test "each of the twelve patches shows its own crack" {
   expect gashes == cracked
   expect tab.name_of(css("canvas")) == "A turnip of 360 kg, with 6 cracks"
 }
+
+test "a thinned leaf doesn't flutter over another patch's warning" {
+  tab = open_plot(Plot { stretches: [(0, 400)] })
+  tab.set_frame_rate(10)
+  tab.click("Left belly: 45%")
+  tab.click("Thin its leaf")
+  (x, y) = beside(0, to_tag)
+  for _ in 0..10 {
+    wait(100ms)
+    expect color_on_stage(tab, x, y - 9.0) == warning_plate
+  }
+}
