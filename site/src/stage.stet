@@ -3,8 +3,9 @@ import browser
 import ./flourish
 import ./picture/camera { Camera }
 import ./picture/effects { draw_effect }
-import ./picture/gauge { tagged_places }
+import ./picture/gauge { draw_tags, tagged_places }
 import ./picture/motion { Motion }
+import ./picture/pen { Pen, line, oval, shape }
 import ./picture/scene { Scene, draw_scene }
 import ./picture/target { Target, target_at }
 import ./play
@@ -30,9 +31,18 @@ fn animate(canvas: HTMLCanvasElement) {
     // A hidden tab gets no frames, so the gap is limited.
     advance(min(now - last_frame, 250.0) / 1000.0)
     last_frame = now
-    draw_scene(pen, fit(canvas), @scene, @motion)
-    for effect in flourish.effects { draw_effect(pen, @motion.bulb(), effect) }
+    paint(pen, fit(canvas))
   }
+}
+
+fn paint(pen: Pen, camera: Camera) {
+  // The ring's tags are the last thing in a frame, so nothing is drawn over them.
+  claim before shape { draw_tags never returned _ }
+  claim before line { draw_tags never returned _ }
+  claim before oval { draw_tags never returned _ }
+
+  draw_scene(pen, camera, @scene, @motion)
+  for effect in flourish.effects { draw_effect(pen, @motion.bulb(), effect) }
 }
 
 fn advance(seconds: F64) {
