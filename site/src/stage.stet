@@ -2,10 +2,9 @@
 import browser
 import ./flourish
 import ./picture/camera { Camera }
-import ./picture/effects { draw_effect }
-import ./picture/gauge { draw_tags, tagged_places }
+import ./picture/gauge { tagged_places }
 import ./picture/motion { Motion }
-import ./picture/pen { Pen, line, oval, shape }
+import ./picture/pen { line, oval, shape }
 import ./picture/scene { Scene, draw_scene }
 import ./picture/target { Target, target_at }
 import ./play
@@ -23,6 +22,11 @@ live scene = Scene {
 }
 
 fn animate(canvas: HTMLCanvasElement) {
+  // All that's in a frame is drawn by draw_scene, which keeps the ring on top.
+  claim never uses shape except [draw_scene]
+  claim never uses line except [draw_scene]
+  claim never uses oval except [draw_scene]
+
   pen = canvas.get_context("2d") else return
   var last_frame = await Window.next_frame()
   loop {
@@ -31,18 +35,8 @@ fn animate(canvas: HTMLCanvasElement) {
     // A hidden tab gets no frames, so the gap is limited.
     advance(min(now - last_frame, 250.0) / 1000.0)
     last_frame = now
-    paint(pen, fit(canvas))
+    draw_scene(pen, fit(canvas), @scene, @motion, flourish.effects)
   }
-}
-
-fn paint(pen: Pen, camera: Camera) {
-  // The ring's tags are the last thing in a frame, so nothing is drawn over them.
-  claim before shape { draw_tags never returned _ }
-  claim before line { draw_tags never returned _ }
-  claim before oval { draw_tags never returned _ }
-
-  draw_scene(pen, camera, @scene, @motion)
-  for effect in flourish.effects { draw_effect(pen, @motion.bulb(), effect) }
 }
 
 fn advance(seconds: F64) {

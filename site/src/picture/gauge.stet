@@ -69,13 +69,10 @@ pub fn patch_at(bulb: Bulb, tagged: [Place], point: Point) -> Place? {
   (angle / patch_angle).floor().to_int_clamped().floor_mod(patch_count)
 }
 
-pub fn draw_gauges(pen: Pen, bulb: Bulb, readings: [Reading], focus: Place, time: F64) {
+pub fn draw_ring(pen: Pen, bulb: Bulb, readings: [Reading], focus: Place, time: F64) {
   for reading in readings { draw_gauge(pen, bulb, reading, time) }
   line(pen, ink, 6.0, band(bulb, focus, 1.0))
   line(pen, "#fff", 3.0, band(bulb, focus, 1.0))
-}
-
-pub fn draw_tags(pen: Pen, bulb: Bulb, readings: [Reading], focus: Place) {
   for reading in readings {
     if has_tag(reading, focus) { draw_tag(pen, bulb, reading) }
   }

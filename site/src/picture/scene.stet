@@ -3,11 +3,12 @@ import browser
 import ./bulb { Bulb }
 import ./camera { Camera, Frame }
 import ./cast { draw_helper }
+import ./effects { Effect, draw_effect }
 import ./foliage { draw_foliage }
-import ./gauge { draw_gauges, draw_tags, tagged_places }
+import ./gauge { draw_ring, tagged_places }
 import ./land { draw_countryside, draw_soil }
 import ./motion { Motion }
-import ./pen { Pen, place_at }
+import ./pen { Pen, line, oval, place_at, shape }
 import ./people { Pose }
 import ./scissors { draw_scissors, scissors_spot }
 import ./shelter { draw_mound, draw_parasol }
@@ -30,7 +31,12 @@ pub data Scene {
   rope: Rope?,
 }
 
-pub fn draw_scene(pen: Pen, camera: Camera, scene: Scene, motion: Motion) {
+pub fn draw_scene(pen: Pen, camera: Camera, scene: Scene, motion: Motion, effects: [Effect]) {
+  // The ring is the last thing in a frame, so nothing is drawn over a gauge or a tag.
+  claim before shape { draw_ring never returned _ }
+  claim before line { draw_ring never returned _ }
+  claim before oval { draw_ring never returned _ }
+
   pen.set_transform(camera.scale, 0, 0, camera.scale, camera.origin.x, camera.origin.y)
   pen.line_cap = :round
   pen.line_join = :round
@@ -43,7 +49,7 @@ pub fn draw_scene(pen: Pen, camera: Camera, scene: Scene, motion: Motion) {
   match scene.rope {
     some(rope) =>
       draw_harvest(pen, frame, scene.garden, Tug { rope, age: motion.since_call }, motion)
-    none => draw_summer(pen, scene, motion)
+    none => draw_summer(pen, scene, motion, effects)
   }
 }
 
@@ -57,7 +63,7 @@ fn draw_bed(pen: Pen, garden: Garden, motion: Motion) {
   draw_sister(pen, bulb, motion.ripeness, garden.sister.is_thirsty(garden.sky()), motion.time)
 }
 
-fn draw_summer(pen: Pen, scene: Scene, motion: Motion) {
+fn draw_summer(pen: Pen, scene: Scene, motion: Motion, effects: [Effect]) {
   bulb = motion.bulb()
   draw_gardener(pen, bulb, motion.time)
   draw_foliage(pen, bulb, motion, scene.focus)
@@ -68,8 +74,8 @@ fn draw_summer(pen: Pen, scene: Scene, motion: Motion) {
     draw_scissors(pen, scissors_spot(motion, scene.focus, tagged))
   }
 
-  draw_gauges(pen, bulb, scene.readings, scene.focus, motion.time)
-  draw_tags(pen, bulb, scene.readings, scene.focus)
+  for effect in effects { draw_effect(pen, bulb, effect) }
+  draw_ring(pen, bulb, scene.readings, scene.focus, motion.time)
 }
 
 fn draw_harvest(pen: Pen, frame: Frame, garden: Garden, tug: Tug, motion: Motion) {
