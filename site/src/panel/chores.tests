@@ -61,3 +61,11 @@ test "each button works on its own side, or its own plant" {
     and tab.is_enabled("Heap right")
     and tab.is_enabled("Unshade right")
 }
+
+test "neither plant can be watered when today's rain already fills its soil" {
+  tab = open_plot(Plot { skies: ["downpour"], moisture: 45, sister_moisture: 45 })
+  expect text_of(tab, ".wetness") == "100%"
+  for key in ["w", "q"] { tab.press(key) }
+  expect text_of(tab, ".chores-left") == "2 left today"
+  expect tab.is_disabled("Water turnip") and tab.is_disabled("Water sister")
+}
