@@ -1,7 +1,7 @@
 // One summer's plant, and how it grows from one morning to the next.
 import json { Json }
 import random
-import ./bed { Bed, highest_heap }
+import ./bed { Bed, Shelter, highest_heap }
 import ./chore { Chore }
 import ./outline { Place, neighbors_of, patch_count, side_of }
 import ./seed { Seed }
@@ -127,10 +127,18 @@ pub fn Garden.has_use_for(self, chore: Chore) -> Bool {
   }
 }
 
+// What a day's growing takes from the morning's work.
+spec fn Garden.outlook(self) -> (Int, Int, Shelter, Shelter, List<Leaf>) {
+  (@bed.wetness(@sky()), @sister.after_day(@sky()).moisture, @bed.left, @bed.right, @leaves)
+}
+
 pub fn Garden.apply(edit self, chore: Chore) {
   // No chore touches the turnip itself, so none can crack it before the gauge has been seen.
   claim @patches == old @patches and @day == old @day
   claim @weather == old @weather and @seed == old @seed
+
+  // A chore has a use exactly when the day would go differently for it.
+  claim old @has_use_for(chore) == (@outlook() != old @outlook())
 
   // Grandpa's remedies for a coming split never make any patch's strain worse.
   spec is_remedy =

@@ -1,5 +1,3 @@
-import ./bed { Shelter }
-
 // A seedling with twelve equal leaves, under the same sky all summer.
 fn even_garden(sky: Sky, bed: Bed = Bed {}) -> Garden {
   Garden {

@@ -31,6 +31,12 @@ table weather_of(sky: Sky) -> Weather {
   :downpour    => Weather { rain: 55, drying: 4 }
 }
 
+// The day's rain is counted before the chores, as it is on the page.
+fn Model.take_rain(edit self, sky: Sky) {
+  @moisture = min(@moisture + weather_of(sky).rain, 100)
+  @sister_moisture = min(@sister_moisture + weather_of(sky).rain, 100)
+}
+
 fn Model.do_chore(edit self, chore: Chore) {
   match chore {
     :water => @moisture = min(@moisture + 15, 100)
@@ -63,7 +69,6 @@ fn Model.growths(self, weather: Weather, seed: Seed, vigors: [Int]) -> List<Int>
 
 fn Model.pass_day(edit self, sky: Sky, seed: Seed, vigors: [Int]) {
   weather = weather_of(sky)
-  @moisture = min(@moisture + weather.rain, 100)
   growths = @growths(weather, seed, vigors)
   for at, growth in growths {
     heaps_to_bury = [3, 2, 1, 0, 0, 0, 0, 0, 0, 1, 2, 3][at]
@@ -83,7 +88,6 @@ fn Model.pass_day(edit self, sky: Sky, seed: Seed, vigors: [Int]) {
   @moisture = max(@moisture - drying * (@moisture + 50) / 100, 0)
   if sky == :downpour { @heaps = @heaps.map(heap => max(heap - 1, 0)) }
 
-  @sister_moisture = min(@sister_moisture + weather.rain, 100)
   if @sister_moisture >= 40 { @ripeness = min(@ripeness + 2, 90) }
   @sister_moisture = max(@sister_moisture - weather.drying - 3, 0)
 }
@@ -119,6 +123,7 @@ test "every morning of a summer agrees with a plain model" (
   var model = Model { stretch: List.filled(12, 1000 + 60 * seed.suppleness) }
   vigors = garden.leaves.map(leaf => Int(leaf.vigor))
   for day, sky in copy garden.weather {
+    model.take_rain(sky)
     for turn in 2 * day..2 * day + 2 {
       if routine.is_empty() { break }
       chore = routine[turn % routine.size] else continue
