@@ -119,8 +119,8 @@ pub fn Garden.will_split(self, place: Place) -> Bool {
 // Whether a chore would make any difference.
 pub fn Garden.has_use_for(self, chore: Chore) -> Bool {
   match chore {
-    :water => @bed.moisture < 100
-    :water_sister => @sister.moisture < 100
+    :water => @bed.wetness(@sky()) < 100
+    :water_sister => @sister.wetness(@sky()) < 100
     :shade(_) => true
     :heap(side) => @bed.shelter(side).heap < highest_heap
     :thin(place) => @leaves[place].size > 0

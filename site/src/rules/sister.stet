@@ -14,7 +14,10 @@ pub type Pods = Int where 0 <= it <= most_pods
 pub data Sister { moisture: Moisture = 55, ripeness: Ripeness = 0 }
 pub Sister is Json
 
-pub fn Sister.is_thirsty(self, sky: Sky) -> Bool { @moisture + sky.rain < dry_below + 10 }
+// How wet her soil gets today, once any rain has fallen.
+pub fn Sister.wetness(self, sky: Sky) -> Moisture { min(@moisture + sky.rain, 100) }
+
+pub fn Sister.is_thirsty(self, sky: Sky) -> Bool { @wetness(sky) < dry_below + 10 }
 
 pub fn Sister.pods(self) -> Pods { @ripeness / ripeness_per_pod }
 
@@ -26,7 +29,7 @@ pub fn Sister.mulched(self) -> Sister { Sister { ..self, ripeness: min(@ripeness
 // She only ripens on a day when she isn't thirsty.
 pub fn Sister.after_day(self, sky: Sky) -> Sister {
   Sister {
-    moisture: max(min(@moisture + sky.rain, 100) - sky.drying - 3, 0),
+    moisture: max(@wetness(sky) - sky.drying - 3, 0),
     ripeness: if @is_thirsty(sky) { @ripeness } else { min(@ripeness + 2, ripest) },
   }
 }
