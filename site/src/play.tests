@@ -10,6 +10,13 @@ test "the summer goes on where it left off after a reload" {
   expect text_of(tab, ".date") == "Day 22 of 42"
 }
 
+test "the first seed's weather is the same after a reload" {
+  tab = open_tab("/")
+  forecast = text_of(tab, ".forecast span")
+  tab.reload()
+  expect text_of(tab, ".forecast span") == forecast
+}
+
 test "a tab that has fallen behind catches up, and doesn't pass a day that it never showed" {
   tab = open_plot(Plot {})
   tab.store(:local, "turnip", Plot { day: 30 }.json(), is_heard: false)
