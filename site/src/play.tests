@@ -17,6 +17,27 @@ test "the first seed's weather is the same after a reload" {
   expect text_of(tab, ".forecast span") == forecast
 }
 
+fn garden_shown(tab: BrowserTab) -> Text { text_of(tab, "header, .figures, .bars, .chores, .rope") }
+
+test "at every stage from a first visit to the next year, a new tab shows the same garden" {
+  set_time_limit(120s)
+  tab = open_tab("/")
+  tab.set_frame_rate(2)
+  stages: List<List<Text>> = [
+    [], ["Shade left"], ["Undo"], ["Next day"], ["Harvest early", "Fetch the rope"],
+    ["Call Grandpa"], ["Sow her seed"],
+  ]
+
+  for clicks in stages {
+    for label in clicks { tab.click(label) }
+    wait(1500ms)
+    shown = garden_shown(tab)
+    other = open_tab("/")
+    expect garden_shown(other) == shown
+    other.close()
+  }
+}
+
 test "a tab that has fallen behind catches up, and doesn't pass a day that it never showed" {
   tab = open_plot(Plot {})
   tab.store(:local, "turnip", Plot { day: 30 }.json(), is_heard: false)
