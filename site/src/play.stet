@@ -15,6 +15,14 @@ const time_to_notice = 800ms
 var first_game = Game(new_luck())
 live saved = storage.slot("turnip", @first_game, on.outside_change: forget_the_day())
 
+// A first seed is saved at once, or a reload would bring other weather. A save that can't be read
+// is left where it is until the player makes a move.
+task keep_first_seed {
+  if @saved.found is none and not @saved.is_unreadable {
+    @saved.change(_ => {})
+  }
+}
+
 pub live game = @saved.value
 pub live garden = @game.garden()
 pub live readings = readings_of(@garden)

@@ -1,4 +1,4 @@
-import test_tabs { BrowserTab, open_tab, wait }
+import test_tabs { BrowserTab, open_blank_tab, open_tab, wait }
 import ./helpers { Plot, open_plot, text_of }
 
 with test_tabs
@@ -54,8 +54,11 @@ test "two tabs play the same turnip" {
 }
 
 test "a save that breaks the rules is set aside for a new seed" {
-  tab = open_plot(Plot { flesh: 900_000 })
-  expect text_of(tab, ".date") == "Day 1 of 42"
+  broken = Plot { flesh: 900_000 }
+  tab = open_plot(broken)
+  expect text_of(tab, ".date") == "Day 1 of 42" and tab.stored(:local, "turnip") == broken.json()
+  tab.click("Next day")
+  expect tab.stored(:local, "turnip.unread") == broken.json()
 }
 
 test "the game can be played when nothing can be saved" {
@@ -63,6 +66,14 @@ test "the game can be played when nothing can be saved" {
   tab.set_storage_full(true)
   for _ in 0..2 { tab.click("Next day") }
   expect text_of(tab, ".date") == "Day 23 of 42"
+}
+
+test "a first visit can be played when nothing can be saved" {
+  tab = open_blank_tab()
+  tab.set_storage_full(true)
+  tab.visit("/")
+  for _ in 0..2 { tab.click("Next day") }
+  expect text_of(tab, ".date") == "Day 3 of 42"
 }
 
 // The page has just turned to day 22, when a downpour will split the left shoulder.
