@@ -7,6 +7,8 @@ import test_tabs { BrowserTab, css, open_blank_tab }
 // of the 300 that its skin is already behind.
 pub data Plot {
   day: Int = 20,
+  vigor: Int = 0,
+  suppleness: Int = 0,
   // The weather from today on. The rest of the summer is cloudy.
   skies: List<Text> = [],
   moisture: Int = 55,
@@ -42,7 +44,8 @@ pub fn Plot.json(self) -> Text {
   years = @years.map(year => "\{\"kilos\":{year.0},\"cracks\":{year.1},\"helpers\":{year.2}}")
   """
     \{"chores":[],"rope":null,"earlier_years":[{years.join(",")}],"morning":\{
-    "seed":\{},"day":{@day},"weather":{json.encode(weather)},
+    "seed":\{"vigor":{@vigor},"suppleness":{@suppleness}},
+    "day":{@day},"weather":{json.encode(weather)},
     "bed":\{"moisture":{@moisture},"usual":{@moisture}},
     "leaves":[{leaves.join(",")}],"patches":[{patches.join(",")}],
     "sister":\{"moisture":{@sister_moisture},"ripeness":{@ripeness}}}}

@@ -60,6 +60,13 @@ test "the sister's pods improve the seed that starts the next year" {
   expect (tab.stored(:local, "turnip") else "").contains(`"vigor":0,"suppleness":2`)
 }
 
+test "a seed at the top grade of vigor isn't offered more sugar" {
+  tab = open_plot(Plot { day: 42, flesh: 4000, ripeness: 90, vigor: 9 })
+  tab.click("Fetch the rope")
+  call_helpers(tab, 1)
+  expect text_of(tab, ".next-seed small") == "Vigor 9, suppleness 3"
+}
+
 test "a neglected sister still gives a seed" {
   tab = open_plot(Plot { day: 42, flesh: 4000 })
   tab.click("Fetch the rope")
