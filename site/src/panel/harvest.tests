@@ -67,6 +67,39 @@ test "a seed at the top grade of vigor isn't offered more sugar" {
   expect text_of(tab, ".next-seed small") == "Vigor 9, suppleness 3"
 }
 
+test "a virtue is offered exactly when it would gain, and there's always a seed to sow" {
+  set_time_limit(120s)
+  tab = open_plot(Plot {})
+  tab.set_frame_rate(1)
+  for pods in [0, 1, 3] {
+    for vigor in [0, 8, 9] {
+      for suppleness in [0, 8, 9] {
+        plot = Plot { day: 42, flesh: 4000, ripeness: 30 * pods, vigor, suppleness }
+        pulled = `"rope":{"weight":30,"grip":26,"helpers":1}`
+        tab.store(:local, "turnip", plot.json().replace(`"rope":null`, pulled))
+        var offers = List<Text>()
+        if pods > 0 and vigor < 9 {
+          offers.push(
+            "Sow for vigor: more sugar Vigor {min(vigor + pods, 9)}, suppleness {suppleness}"
+          )
+        }
+
+        if pods > 0 and suppleness < 9 {
+          offers.push(
+            "Sow for suppleness: more stretch Vigor {vigor}, suppleness {min(suppleness + pods, 9)}"
+          )
+        }
+
+        if offers.is_empty() {
+          offers.push("Sow her seed Vigor {vigor}, suppleness {suppleness}")
+        }
+
+        expect tab.texts(css(".next-seed button")) == offers
+      }
+    }
+  }
+}
+
 test "a neglected sister still gives a seed" {
   tab = open_plot(Plot { day: 42, flesh: 4000 })
   tab.click("Fetch the rope")
