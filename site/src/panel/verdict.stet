@@ -29,6 +29,7 @@ pub view Verdict(harvest: Harvest, rope: Rope) {
 
 pub view NextSeed() {
   live pods = play.garden.sister.pods()
+  live gains = Virtue.all.filter(virtue => play.game.next_seed(virtue) != play.garden.seed)
 
   <section class="leaflet next-seed" aria-label="Next year's seed">
     <h2>"Next year's seed"</h2>
@@ -40,13 +41,14 @@ pub view NextSeed() {
         "up to grade {top_grade}."
       </p>
     }
-    if play.game.next_seed(:vigor) == play.game.next_seed(:suppleness) {
-      <SeedButton virtue={:vigor} label="Sow her seed"/>
-    } else {
-      <SeedButton virtue={:vigor} label="Sow for vigor: more sugar"/>
-      <SeedButton virtue={:suppleness} label="Sow for suppleness: more stretch"/>
-    }
+    if @gains.is_empty() { <SeedButton virtue={:vigor} label="Sow her seed"/> }
+    for virtue in @gains { <SeedButton virtue={virtue} label={offer_of(virtue)}/> }
   </section>
+}
+
+table offer_of(virtue: Virtue) -> Str {
+  :vigor      => "Sow for vigor: more sugar"
+  :suppleness => "Sow for suppleness: more stretch"
 }
 
 view SeedButton(virtue: Virtue, label: Str) {
