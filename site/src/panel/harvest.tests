@@ -100,6 +100,20 @@ test "a virtue is offered exactly when it would gain, and there's always a seed 
   }
 }
 
+test "one tap too many on a small phone doesn't sow next year's seed" {
+  tab = open_plot(Plot { day: 42, flesh: 4000, ripeness: 60 })
+  tab.resize(360, 500)
+  tab.click("Fetch the rope")
+  tab.click("Call Grandpa")
+  button = tab.bounding_box("Heave!")
+  wait(1500ms)
+  page = tab.bounding_box(css("main"))
+  tab.point_at(css("main"), page.width / 2.0, button.y + button.height / 2.0 - page.y)
+  tab.pointer_down()
+  tab.pointer_up()
+  expect text_of(tab, "hgroup p") == "Year 1 · Harvest day"
+}
+
 test "a neglected sister still gives a seed" {
   tab = open_plot(Plot { day: 42, flesh: 4000 })
   tab.click("Fetch the rope")
