@@ -150,6 +150,9 @@ pub action call_helper() {
   await sleep(heave_time)
   if @game.harvest() is none { return }
   sound.play(:fanfare)
+
+  // The focus alone would center the verdict, and bring a seed's button under a tapping finger.
+  Window.scroll_into_view("verdict")
   Window.focus("verdict")
 }
 

@@ -134,6 +134,7 @@ test "in any window the verdict comes into view, and no seed comes to where the 
       expect not tab.bounding_boxes(css(".next-seed button")).any(seed => seed.overlaps(call))
       verdict = tab.bounding_box(css(".verdict h2"))
       expect 0.0 <= verdict.y and verdict.y + verdict.height <= F64(height)
+      expect tab.is_focused(css(".verdict"))
     }
   }
 }
