@@ -69,3 +69,9 @@ test "neither plant can be watered when today's rain already fills its soil" {
   expect text_of(tab, ".chores-left") == "2 left today"
   expect tab.is_disabled("Water turnip") and tab.is_disabled("Water sister")
 }
+
+test "no chores are left once the summer is over" {
+  tab = open_plot(Plot { day: 41 })
+  tab.click("Next day")
+  expect text_of(tab, ".chores-left") == "0 left today"
+}
