@@ -1,15 +1,13 @@
 // The line under the picture, which has Grandpa's advice or the news from the rope.
 import ./advice { advice_on }
 import ./play
-import ./rules/chore { chores_a_day }
 import ./rules/rope { Rope }
 import ./words { capitalized }
 
 pub view Speech() {
   live said = match play.game.rope {
     some(rope) => on_the_rope(rope, play.call_helper.running)
-    none =>
-      ("Grandpa", advice_on(play.garden, play.game.chores.size < chores_a_day, play.fresh_cracks))
+    none => ("Grandpa", advice_on(play.garden, play.game.chores_left() > 0, play.fresh_cracks))
   }
 
   <p class="speech" class.alarming={not play.splits.is_empty()} role="status">

@@ -2,7 +2,7 @@
 import icons { Drawing, Icon }
 import ../play
 import ../rules/bed { highest_heap }
-import ../rules/chore { Chore, chores_a_day }
+import ../rules/chore { Chore }
 import ../rules/garden { Garden }
 import ../rules/sister { most_pods }
 import ../rules/weather { Side }
@@ -11,7 +11,7 @@ pub view ChoreCard() {
   <section class="leaflet morning" aria-label="Chores">
     <h2>
       "Chores"
-      <small class="chores-left">"{chores_a_day - play.game.chores.size} left today"</small>
+      <small class="chores-left">"{play.game.chores_left()} left today"</small>
       <button
         class="ghost small"
         disabled={play.game.chores.is_empty()}

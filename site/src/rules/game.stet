@@ -64,6 +64,14 @@ pub fn Game.is_growing(self) -> Bool {
   @rope is none and not @morning.is_over()
 }
 
+pub fn Game.chores_left(self) -> Int {
+  // A parasol can always be moved, so the count promises a chore exactly when that's allowed.
+  claim (result > 0) == @can_do(:shade(:left))
+  claim 0 <= result <= chores_a_day
+
+  chores_a_day - @chores.size
+}
+
 pub fn Game.can_do(self, chore: Chore) -> Bool {
   @is_growing() and @chores.size < chores_a_day and @garden().has_use_for(chore)
 }
