@@ -69,7 +69,7 @@ pub fn Game.chores_left(self) -> Int {
   claim (result > 0) == @can_do(:shade(:left))
   claim 0 <= result <= chores_a_day
 
-  chores_a_day - @chores.size
+  if @is_growing() { chores_a_day - @chores.size } else { 0 }
 }
 
 pub fn Game.can_do(self, chore: Chore) -> Bool {
