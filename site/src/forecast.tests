@@ -18,3 +18,9 @@ test "the forecast ends with the harvest" {
   tab = open_plot(Plot { day: 40 })
   expect text_of(tab, ".forecast span") == "Cloudy | Cloudy | Harvest"
 }
+
+test "today's downpour can be read on a narrow phone" {
+  tab = open_plot(Plot { skies: ["downpour"] })
+  tab.resize(320, 568)
+  expect not tab.overflows_horizontally(css(".today"))
+}
