@@ -185,6 +185,7 @@ body { background: var(--paper) }
   list-style: none;
 }
 .forecast li {
+  container-type: inline-size;
   display: grid;
   justify-items: center;
   gap: 1px;
@@ -195,6 +196,7 @@ body { background: var(--paper) }
   line-height: 1.2;
   background: #e9e5da;
 }
+.forecast span { font-size: min(1em, 19cqi) }
 .forecast small { font-size: 0.68rem; opacity: 0.8 }
 .forecast svg { width: 1.3rem; height: 1.3rem }
 .forecast .today { outline: 2px solid #33231b; font-weight: 600 }
