@@ -40,6 +40,15 @@ pub fn place_at(pen: Pen, x: F64, y: F64, scale: F64, tilt: F64, draw: fn()) {
   pen.restore()
 }
 
+// Draws an edge for words that are about to be lettered at the origin.
+pub fn edge_letters(pen: Pen, color: Str, width: F64, font: Str, words: Str) {
+  pen.stroke_style = color
+  pen.line_width = width
+  pen.font = font
+  pen.text_align = :center
+  pen.stroke_text(words, 0, 0)
+}
+
 // Writes words that are centered on a point of their baseline.
 pub fn letter(pen: Pen, color: Str, font: Str, words: Str, x: F64, y: F64) {
   pen.fill_style = color

@@ -5,7 +5,7 @@ import ./bulb { Bulb }
 import ./camera { Frame }
 import ./cast { build_of, draw_helper }
 import ./geometry { Point, blend, ramp, scatter }
-import ./pen { Pen, letter, line, oval, place_at, shape }
+import ./pen { Pen, edge_letters, letter, line, oval, place_at, shape }
 import ./people { Pose }
 import ../rules/family { helper_at }
 import ../rules/rope { Rope }
@@ -144,15 +144,15 @@ pub fn draw_banner(pen: Pen, frame: Frame, tug: Tug) {
     last in_kilos(kilos) returned text and kilos == tug.rope.weight and said == text
   }
 
+  claim before edge_letters(words: said) {
+    last in_kilos(kilos) returned text and kilos == tug.rope.weight and said == text
+  }
+
   size = ramp(tug.time_out(), 0.7, 1.1) * min(frame.width(), frame.height() * 1.4) / 1000.0
   if size == 0.0 { return }
   place_at(pen, frame.left + frame.width() * 0.66, frame.top * 0.6, size, -0.05, () => {
     font = "bold 116px 'Iowan Old Style', 'Palatino Linotype', Palatino, Georgia, serif"
-    pen.font = font
-    pen.text_align = :center
-    pen.stroke_style = "#fffaee"
-    pen.line_width = 14
-    pen.stroke_text(in_kilos(tug.rope.weight), 0, 0)
+    edge_letters(pen, "#fffaee", 14.0, font, in_kilos(tug.rope.weight))
     letter(pen, "#86307f", font, in_kilos(tug.rope.weight), 0.0, 0.0)
   })
 }

@@ -178,6 +178,7 @@ pub fn Game.sow(edit self, virtue: Virtue, luck: u32) {
     some(harvest) => @earlier_years == old @earlier_years + [harvest]
       and @morning.seed == old @next_seed(virtue)
       and @morning.day == 0
+      and @morning == Garden(@morning.seed, luck)
       and @rope is none
       and @chores.is_empty()
     none => identical(self, old self)

@@ -212,6 +212,7 @@ pub fn Garden.after_day(self) -> Garden {
     }
   }
 
+  claim every place: Place { result.patches[place].skin >= @patches[place].skin }
   claim every place: Place { result.patches[place].flesh >= @patches[place].flesh }
   claim every place: Place {
     result.patches[place].flesh == @patches[place].flesh + @growth(place)

@@ -48,6 +48,9 @@ pub fn Patch.after_day(self, growth: Growth, stretch: Stretch) -> Patch {
   // However much the skin stiffens, it takes growth to split it.
   claim if growth == 0 { result.is_cracked == @is_cracked }
 
+  // Skin never shrinks, which would store up strain that no growth had caused.
+  claim result.skin >= @skin
+
   flesh = @flesh + growth
   gap = flesh - @skin
   if @is_cracked or gap > @stretch {
