@@ -5,6 +5,7 @@ test "there's time for two chores a day, and either can be taken back" {
   var game = Game(1)
   for chore in [Chore.water, :thin(4), :heap(:left)] { game.do_chore(chore) }
   expect game.chores == [:water, :thin(4)] and game.garden().leaves[4].size == 0
+  expect game.garden().bed.moisture == 70
   game.undo_chore()
   expect game.garden().leaves[4].size == 40 and game.garden().bed.moisture == 70
   for _ in 0..2 { game.undo_chore() }
