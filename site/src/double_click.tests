@@ -1,6 +1,6 @@
 import json
-import test_tabs { open_blank_tab, open_tab, wait }
-import ./helpers { Plot, open_plot, text_of }
+import test_tabs { BrowserTab, css, open_blank_tab, open_tab, wait }
+import ./helpers { Plot, on_canvas, open_plot, text_of }
 import ./rules/game { Game }
 
 with test_tabs
@@ -69,4 +69,92 @@ test "a double click on a seed doesn't thin a leaf of the year that it sows" {
   garden = json.decode<Game>(tab.stored(:local, "turnip") else "").garden()
   expect (garden.seed.vigor, garden.seed.suppleness) == (0, 2)
   expect garden.leaves.count(leaf => leaf.size > 0) == 12
+}
+
+// Clicks what passes a day, what passes the last one, or what sows a seed.
+fn open_on_new_morning() -> BrowserTab {
+  day = each(20, 41, 42)
+  tab = open_plot(Plot { day, flesh: 4000 })
+  if day == 42 {
+    for _ in 0..2 { tab.press("n") }
+    wait(1500ms)
+  }
+
+  tab.click(if day == 42 { "Sow her seed" } else { "Next day" })
+  tab
+}
+
+fn click_twice(tab: BrowserTab, within: Str, x: F64, y: F64) {
+  tab.point_at(within, x, y)
+  for _ in 0..2 {
+    tab.pointer_down()
+    tab.pointer_up()
+  }
+}
+
+test "just after a click has brought a new morning, no click anywhere changes the game" {
+  set_time_limit(120s)
+  tab = open_on_new_morning()
+
+  // A key does a chore, so that there's one to undo.
+  tab.press("a")
+  tab.set_frame_rate(1)
+  before = tab.stored(:local, "turnip")
+  wait(290ms)
+  for leaf in [(-85.0, -187.0), (0.0, -130.0), (70.0, -110.0), (150.0, -178.0)] {
+    (x, y) = on_canvas(tab, leaf.0, leaf.1)
+    click_twice(tab, css("canvas"), x, y)
+  }
+
+  for button in tab.bounding_boxes(css("button")) {
+    tab.point_at(css("main"), button.x + button.width / 2.0, button.y + button.height / 2.0)
+    tab.pointer_down()
+    tab.pointer_up()
+    for answer in ["Back to the garden", "Fetch the rope"].map(
+      label => css("dialog button", text: label)
+    ) {
+      if tab.is_visible(answer) { tab.click(answer) }
+    }
+
+    expect tab.stored(:local, "turnip") == before
+  }
+
+  wait(20ms)
+  tab.click(css("#onward"))
+  expect tab.stored(:local, "turnip") != before
+}
+
+type Way = click | tap | n | enter | space
+
+fn passes_day(tab: BrowserTab, way: Way) -> Bool {
+  before = text_of(tab, ".date")
+  match way {
+    :click => tab.click("Next day")
+    :tap => tab.tap("Next day")
+    :n | :enter | :space => tab.press(way.name)
+  }
+
+  text_of(tab, ".date") != before
+}
+
+test "only a click or tap is held back, only by another, and for just 0.3 seconds" {
+  set_time_limit(120s)
+  tab = open_plot(Plot {})
+  tab.set_frame_rate(1)
+  tab.focus("Next day")
+  first = each(Way.all)
+  for later in Way.all {
+    tab.store(:local, "turnip", Plot {}.json())
+    wait(1s)
+    expect passes_day(tab, first)
+    wait(290ms)
+    are_both_clicks = first is :click | :tap and later is :click | :tap
+    expect passes_day(tab, later) == not are_both_clicks
+    if are_both_clicks {
+      // A key in between neither ends the wait nor lengthens it.
+      expect passes_day(tab, :n) and not passes_day(tab, later)
+      wait(20ms)
+      expect passes_day(tab, later)
+    }
+  }
 }
