@@ -25,18 +25,18 @@ pub fn press(event: KeyEvent) {
   shortcut = @listener.press(event, commands) else return
   match shortcut {
     :onward => go_onward()
-    :chore(chore) => play.do_chore(chore)
-    :thin => play.do_chore(:thin(play.focus))
-    :undo => play.undo_chore()
+    :chore(chore) => play.do_chore(chore, :key)
+    :thin => play.do_chore(:thin(play.focus), :key)
+    :undo => play.undo_chore(:key)
   }
 }
 
 fn go_onward() {
   if play.game.is_growing() {
-    play.pass_day()
+    play.pass_day(:key)
   } else if play.game.rope is none {
-    play.begin_harvest()
+    play.begin_harvest(:key)
   } else {
-    play.call_helper()
+    play.call_helper(:key)
   }
 }

@@ -1,8 +1,10 @@
 // The game that's being played, and what the player can do to it.
+import browser
 import storage
 import widgets/dialog
 import ./flourish
 import ./picture/tug { heave_time }
+import ./press { Press }
 import ./rules/chore { Chore }
 import ./rules/game { Game }
 import ./rules/outline { Place }
@@ -44,7 +46,7 @@ pub live focus: Place = @chosen else most_strained(@readings)?.place else 0
 pub var fresh_cracks: List<Place> = []
 
 // A warning has to have been on the screen for a moment before the day can pass. Otherwise a
-// double click could open a crack that nobody saw coming.
+// hasty press could open a crack that nobody saw coming.
 data Warning { year: Int, day: Int, places: List<Place> }
 live warning = Warning { year: @game.year(), day: @garden.day, places: @splits }
 var noticed: Warning? = none
@@ -81,9 +83,14 @@ task notice_warning {
 
 fn new_luck() -> u32 { u32(Random.below(1_000_000_000)) }
 
-// A move is meant for the garden that's on the screen. If another tab has played on, and this one
-// hasn't heard yet, the move is dropped and the tab catches up. Returns whether it was made.
-fn make_move(move: fn(edit Game)) -> Bool {
+// When a click or a tap last passed a day or sowed a seed.
+var morning_click_at: F64? = none
+
+// A move is meant for the garden that's on the screen. The second half of a double click was aimed
+// at the one before, so it's dropped. If another tab has played on, and this one hasn't heard yet,
+// the move is dropped and the tab catches up. Returns whether it was made.
+fn make_move(press: Press, move: fn(edit Game)) -> Bool {
+  if press.is_second_half(@morning_click_at) { return false }
   shown = copy @game
   var next = copy @game
   move(edit next)
@@ -101,8 +108,8 @@ fn forget_the_day() {
 
 pub fn choose(place: Place) { @chosen = place }
 
-pub fn do_chore(chore: Chore) {
-  if not (@game.can_do(chore) and make_move(game => game.do_chore(chore))) { return }
+pub fn do_chore(chore: Chore, press: Press) {
+  if not (@game.can_do(chore) and make_move(press, game => game.do_chore(chore))) { return }
   flourish.start(:chore(chore))
 
   // The thinned patch stays in view to show what good it did, unless another needs saving.
@@ -111,20 +118,21 @@ pub fn do_chore(chore: Chore) {
   }
 }
 
-pub fn undo_chore() { _ = make_move(game => game.undo_chore()) }
+pub fn undo_chore(press: Press) { _ = make_move(press, game => game.undo_chore()) }
 
-pub fn pass_day() {
+pub fn pass_day(press: Press) {
   if not @can_pass_day { return }
   splits_tonight = copy @splits
-  if not make_move(game => game.pass_day()) { return }
+  if not make_move(press, game => game.pass_day()) { return }
+  if press is :click(at) { @morning_click_at = at }
   sound.play(:day)
   for place in splits_tonight { flourish.start(:crack(place)) }
   @fresh_cracks = splits_tonight
   @chosen = none
 }
 
-pub fn begin_harvest() {
-  if make_move(game => game.begin_harvest()) { Window.focus("onward") }
+pub fn begin_harvest(press: Press) {
+  if make_move(press, game => game.begin_harvest()) { Window.focus("onward") }
 }
 
 pub action harvest_early() {
@@ -138,14 +146,16 @@ pub action harvest_early() {
     accept: "Fetch the rope",
     decline: "Keep growing",
   )
-  if is_sure and @game.year() == year { begin_harvest() }
+
+  // The dialog doesn't say how it was answered, so it's taken for a click.
+  if is_sure and @game.year() == year { begin_harvest(:click(window.performance.now())) }
 }
 
-pub action call_helper() {
+pub action call_helper(press: Press) {
   skip if running
 
   if @game.rope is none or @game.harvest() is not none { return }
-  if not make_move(game => game.call_helper()) { return }
+  if not make_move(press, game => game.call_helper()) { return }
   sound.play(:heave)
   await sleep(heave_time)
   if @game.harvest() is none { return }
@@ -156,9 +166,10 @@ pub action call_helper() {
   Window.focus("verdict")
 }
 
-pub fn sow(virtue: Virtue) {
+pub fn sow(virtue: Virtue, press: Press) {
   luck = new_luck()
-  _ = make_move(game => game.sow(virtue, luck))
+  is_sown = make_move(press, game => game.sow(virtue, luck))
+  if is_sown and press is :click(at) { @morning_click_at = at }
   forget_the_day()
   Window.focus("onward")
 }

@@ -64,7 +64,9 @@ test "a save that breaks the rules is set aside for a new seed" {
 test "the game can be played when nothing can be saved" {
   tab = open_plot(Plot {})
   tab.set_storage_full(true)
-  for _ in 0..2 { tab.click("Next day") }
+  tab.click("Next day")
+  wait(400ms)
+  tab.click("Next day")
   expect text_of(tab, ".date") == "Day 23 of 42"
 }
 
@@ -72,7 +74,9 @@ test "a first visit can be played when nothing can be saved" {
   tab = open_blank_tab()
   tab.set_storage_full(true)
   tab.visit("/")
-  for _ in 0..2 { tab.click("Next day") }
+  tab.click("Next day")
+  wait(400ms)
+  tab.click("Next day")
   expect text_of(tab, ".date") == "Day 3 of 42"
 }
 

@@ -8,6 +8,7 @@ import ./picture/pen { line, oval, shape }
 import ./picture/scene { Scene, draw_scene }
 import ./picture/target { Target, target_at }
 import ./play
+import ./press { Press, press_of }
 import ./words { in_kilos }
 
 var motion = Motion(play.garden, play.game.rope)
@@ -65,9 +66,9 @@ fn target_of(event: PointerEvent) -> Target? {
 }
 
 // A click picks a patch or its leaf, and a click on the leaf that's already picked thins it.
-fn click(target: Target) {
+fn click(target: Target, press: Press) {
   match target {
-    :leaf(place) if place == play.focus => play.do_chore(:thin(place))
+    :leaf(place) if place == play.focus => play.do_chore(:thin(place), press)
     :leaf(place) | :patch(place) => play.choose(place)
   }
 }
@@ -82,7 +83,7 @@ pub view Stage() {
     class.pointing={@is_over_target}
     role="presentation"
     on.pointermove={@is_over_target = target_of(event) is not none}
-    on.click={if target_of(event) is some(target) { click(target) }}
+    on.click={if target_of(event) is some(target) { click(target, press_of(event)) }}
   >
     <canvas
       role="img"

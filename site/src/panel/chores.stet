@@ -1,6 +1,7 @@
 // The buttons for the morning's chores.
 import icons { Drawing, Icon }
 import ../play
+import ../press { press_of }
 import ../rules/bed { highest_heap }
 import ../rules/chore { Chore }
 import ../rules/garden { Garden }
@@ -15,7 +16,7 @@ pub view ChoreCard() {
       <button
         class="ghost small"
         disabled={play.game.chores.is_empty()}
-        on.click={play.undo_chore()}
+        on.click={play.undo_chore(press_of(event))}
       >
         <Icon name={icons.undo_2}/>"Undo"
       </button>
@@ -64,7 +65,7 @@ view ChoreButton(chore: Chore, icon: Drawing, label: Str, note: Str) {
     aria-label={label}
     aria-description={note}
     disabled={not play.game.can_do(chore)}
-    on.click={play.do_chore(chore)}
+    on.click={play.do_chore(chore, press_of(event))}
   >
     <Icon name={icon}/>
     <span>{label}<small>{note}</small></span>

@@ -48,9 +48,11 @@ test "each button works on its own side, or its own plant" {
   tab.click("Shade right")
   tab.click("Heap left")
   tab.click("Next day")
+  wait(400ms)
   tab.click("Heap left")
   tab.click("Water sister")
   tab.click("Next day")
+  wait(400ms)
   tab.click("Water sister")
   notes: List<Text> = [
     "1 of 3 pods", "Swells it faster", "Parasol is down", "Parasol is up", "2 of 2 heaps",

@@ -1,6 +1,7 @@
 // The panel beside the picture, while the family is on the rope.
 import icons { Icon }
 import ../play
+import ../press { press_of }
 import ../rules/rope { Rope }
 import ../words { capitalized, in_kilos }
 import ./verdict { NextSeed, Verdict }
@@ -26,7 +27,7 @@ pub view HarvestPanel(rope: Rope) {
         id="onward"
         class="big primary"
         aria-disabled={play.call_helper.running}
-        on.click={play.call_helper()}
+        on.click={play.call_helper(press_of(event))}
       >
         if play.call_helper.running {
           "Heave!"

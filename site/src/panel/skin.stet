@@ -1,6 +1,7 @@
 // The strain on every patch, and a closer look at one of them.
 import icons { Icon }
 import ../play
+import ../press { press_of }
 import ../rules/garden { Garden }
 import ../rules/outline { Place, name_of, side_of }
 import ../rules/reading { Reading }
@@ -26,7 +27,7 @@ pub view SkinCard() {
       </div>
       <button
         disabled={not play.game.can_do(:thin(play.focus))}
-        on.click={play.do_chore(:thin(play.focus))}
+        on.click={play.do_chore(:thin(play.focus), press_of(event))}
       >
         <Icon name={icons.scissors}/>"Thin its leaf"
       </button>

@@ -1,6 +1,7 @@
 // The panel beside the picture, while the turnip is growing.
 import icons { Icon }
 import ../play
+import ../press { press_of }
 import ../rules/prize { next_prize }
 import ../words { in_kilos }
 import ./chores { ChoreCard }
@@ -12,7 +13,7 @@ pub view SummerPanel() {
   <ChoreCard/>
   if play.garden.is_over() {
     <div class="pace">
-      <button id="onward" class="big primary" on.click={play.begin_harvest()}>
+      <button id="onward" class="big primary" on.click={play.begin_harvest(press_of(event))}>
         "Fetch the rope"
       </button>
     </div>
@@ -40,7 +41,7 @@ view Pace() {
       class="big primary"
       class.alarming={not play.splits.is_empty()}
       aria-disabled={not play.can_pass_day}
-      on.click={play.pass_day()}
+      on.click={play.pass_day(press_of(event))}
     >
       if play.splits.is_empty() { "Next day" } else { "Let it split" }
       <Icon name={icons.arrow_right}/>

@@ -1,6 +1,7 @@
 // The end of a year: the judges' verdict, and the choice of next year's seed.
 import icons { Icon }
 import ../play
+import ../press { press_of }
 import ../rules/game { Harvest }
 import ../rules/prize { prize_for }
 import ../rules/rope { Rope }
@@ -55,7 +56,12 @@ view SeedButton(virtue: Virtue, label: Str) {
   live seed = play.game.next_seed(virtue)
   live grades = "Vigor {@seed.vigor}, suppleness {@seed.suppleness}"
 
-  <button class="chore" aria-label={label} aria-description={@grades} on.click={play.sow(virtue)}>
+  <button
+    class="chore"
+    aria-label={label}
+    aria-description={@grades}
+    on.click={play.sow(virtue, press_of(event))}
+  >
     <Icon name={icons.sprout}/>
     <span>{label}<small>{@grades}</small></span>
   </button>
