@@ -13,6 +13,8 @@ import ./sound
 import ./speech { Speech }
 import ./stage { Stage }
 
+with sound.Speaker = sound.WebAudio {}
+
 // No button or key can pass a day without going through the pause for a warning.
 claim never uses Game.pass_day except [play.pass_day]
 

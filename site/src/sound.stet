@@ -13,7 +13,21 @@ pub fn toggle() { @setting.set(not @is_on) }
 pub type Sound = day | pour | snip | thud | crack | heave | fanfare
 
 pub fn play(sound: Sound) {
-  if not @is_on { return }
+  if @is_on { Speaker.play(sound) }
+}
+
+// This is a port so that a test can listen.
+pub port Speaker {
+  play(sound: Sound)
+}
+
+pub data WebAudio {}
+
+pub WebAudio is Speaker {
+  fn play(self, sound: Sound) { synthesize(sound) }
+}
+
+fn synthesize(sound: Sound) {
   if @audio is none and window.supports("AudioContext") { @audio = AudioContext() }
   context = @audio else return
   for note in notes_of(sound) { sing(context, note) }

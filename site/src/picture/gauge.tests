@@ -153,3 +153,21 @@ test "a thinned leaf doesn't flutter over another patch's warning" {
     expect color_on_stage(tab, x, y - 9.0) == warning_plate
   }
 }
+
+test "six cracks in one night each have their own spray" {
+  splits: List<Int> = [0, 1, 4, 6, 9, 11]
+  tab = open_plot(Plot { stretches: splits.map(place => (place, 400)) })
+  wait(2s)
+  tab.set_frame_rate(100)
+  wait(200ms)
+  tab.click("Let it split")
+
+  // In its first frame, a spray is still in one spot on the outline.
+  wait(10ms)
+  sprays = List.filled_by(12, place => place).filter(place => {
+    (x, y) = beside(place, 1.0)
+    color_on_stage(tab, x, y) == (0xff, 0xf3, 0xc4)
+  })
+
+  expect sprays == splits
+}
