@@ -18,3 +18,21 @@ test "six cracks in one night play one crack's sound" {
   wait(2s)
   expect text_of(tab, ".cracks") == "6" and heard() == [:day, :crack]
 }
+
+test "a night sounds the same with any number of cracks, and is silent with the sound off" {
+  set_time_limit(120s)
+  tab = open_plot(Plot {})
+  is_sound_on = each(true, false)
+  if not is_sound_on { tab.click("Sound") }
+  tab.set_frame_rate(1)
+  for cracks in 0..=12 {
+    plot = Plot { stretches: List.filled_by(cracks, place => (place, 400)) }
+    tab.store(:local, "turnip", plot.json())
+    wait(2s)
+    earlier = heard().size
+    tab.press("n")
+    night: List<Sound> = if cracks == 0 { [:day] } else { [:day, :crack] }
+    expect text_of(tab, ".cracks") == "{cracks}"
+    expect if is_sound_on { heard()[earlier..] == night } else { heard().is_empty() }
+  }
+}
