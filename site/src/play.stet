@@ -110,7 +110,7 @@ pub fn choose(place: Place) { @chosen = place }
 
 pub fn do_chore(chore: Chore, press: Press) {
   if not (@game.can_do(chore) and make_move(press, game => game.do_chore(chore))) { return }
-  flourish.start(:chore(chore))
+  flourish.show_chore(chore)
 
   // The thinned patch stays in view to show what good it did, unless another needs saving.
   if chore is :thin(place) {
@@ -126,7 +126,7 @@ pub fn pass_day(press: Press) {
   if not make_move(press, game => game.pass_day()) { return }
   if press is :click(at) { @morning_click_at = at }
   sound.play(:day)
-  for place in splits_tonight { flourish.start(:crack(place)) }
+  flourish.show_cracks(splits_tonight)
   @fresh_cracks = splits_tonight
   @chosen = none
 }
