@@ -74,3 +74,18 @@ pub fn color_on_stage(tab: BrowserTab, x: F64, y: F64) -> (Int, Int, Int) {
   color = tab.color_at(css("canvas"), across, down)
   (color.r, color.g, color.b)
 }
+
+// Expects all of an element to be in a window of this size, with nothing over it.
+pub fn expect_in_plain_view(tab: BrowserTab, target: Str, width: Int, height: Int) {
+  box = tab.bounding_box(target)
+  expect 0.0 <= box.x and box.x + box.width <= F64(width)
+  expect 0.0 <= box.y and box.y + box.height <= F64(height)
+
+  // This fails if something else is at the point. The corners are rounded, so they're left out.
+  (middle_x, middle_y) = (box.width / 2.0, box.height / 2.0)
+  for y in [1.0, box.height - 1.0] { tab.point_at(target, middle_x, y) }
+  for x in [1.0, box.width - 1.0] { tab.point_at(target, x, middle_y) }
+
+  // Pointing didn't have to scroll.
+  expect tab.bounding_box(target) == box
+}

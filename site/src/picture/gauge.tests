@@ -68,6 +68,17 @@ test "all twelve gauges are drawn, above the ground and below, each as full as i
   expect tagged(tab, warning_plate) == [1, 6] and tagged(tab, plain_plate).is_empty()
 }
 
+test "a sideways phone has all twelve gauges, and both necks' tags" {
+  set_time_limit(120s)
+  tab = open_plot(Plot { stretches: [(0, 400), (11, 400)] })
+  tab.set_frame_rate(2)
+  for (width, height) in [(640, 320), (667, 331), (844, 340), (932, 370)] {
+    tab.resize(width, height, pixel_ratio: 2.0)
+    wait(1s)
+    expect ring_at(tab, 25) == "rggggggggggr" and tagged(tab, warning_plate) == [0, 11]
+  }
+}
+
 test "every gauge and tag answers a chore, and its undoing" {
   // Each patch is at 99%, and a can of water takes it to 105%.
   tab = open_plot(Plot { stretches: List.filled_by(12, place => (place, 450)) })
