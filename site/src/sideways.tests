@@ -27,3 +27,82 @@ test "on a sideways phone, the ring can be watched as it answers a chore" {
 
   expect text_of(tab, ".chores-left") == "0 left today"
 }
+
+// These are at the edges of the rule, and on each side of where the styles change.
+const wide_windows = [
+  (640, 320), (640, 426), (896, 320), (896, 597), (897, 598), (960, 640), (962, 641), (1280, 500),
+  (1280, 800), (2560, 320),
+]
+
+// Grandpa has two cracks to report and two more to warn of, which is the most that he ever says.
+fn open_on_longest_line() -> BrowserTab {
+  tab = open_plot(Plot {
+    skies: ["cloudy", "downpour"],
+    stretches: [(1, 400), (10, 400), (8, 500), (9, 500)],
+  })
+
+  wait(2s)
+  tab.press("n")
+  expect text_of(tab, ".speech span").starts_with("Crack! There goes the left shoulder and the")
+    and tab.has_text(css(".speech"), "the right belly and the right cheek will split")
+  tab.set_frame_rate(1)
+  tab
+}
+
+test "in any wide window, the strain and the forecast stay in view however it's scrolled" {
+  set_time_limit(120s)
+  tab = open_on_longest_line()
+  (width, height) = each(wide_windows)
+  tab.resize(width, height)
+  for scroll in [0.0, 100.0, 2000.0] {
+    for part in ["canvas", ".panel"] { tab.scroll_by(css(part), 0.0, scroll) }
+    expect_strain_in_view(tab, width, height)
+  }
+
+  expect_in_plain_view(tab, css(".forecast"), width, height)
+  expect not tab.overflows_horizontally(css("html, .panel, .forecast li"))
+
+  // Nothing has been squeezed to make it fit.
+  expect tab.bounding_boxes(css(".forecast span")).all(name => name.height >= 10.0)
+  canvas = tab.bounding_box(css("canvas"))
+  expect canvas.width >= 300.0 and canvas.height >= 300.0
+}
+
+// Turns the wheel until a control is as near the middle of the panel as it'll go.
+fn bring_into_view(tab: BrowserTab, control: Str, width: Int, height: Int) {
+  (box, panel) = (tab.bounding_box(control), tab.bounding_box(css(".panel")))
+  tab.scroll_by(css(".panel"), 0.0, box.y + box.height / 2.0 - panel.y - panel.height / 2.0)
+  expect_in_plain_view(tab, control, width, height)
+}
+
+test "in the smallest wide window, each control can be brought fully into view" {
+  set_time_limit(120s)
+  tab = open_on_longest_line()
+  tab.resize(640, 320)
+  tab.press("z")
+  controls = [
+    "Undo", "Water sister", "Water turnip", "Shade left", "Shade right", "Heap left", "Heap right",
+    "Thin its leaf", "How to play", "Almanac", "Harvest early", "Sound",
+  ]
+  for control in controls { bring_into_view(tab, control, 640, 320) }
+  bring_into_view(tab, css(".bars"), 640, 320)
+}
+
+test "on a sideways phone, the harvest can be played through to next year" {
+  set_time_limit(120s)
+  (width, height) = each(phones)
+  tab = open_plot(Plot { day: 41, flesh: 6000, ripeness: 60 })
+  tab.set_frame_rate(1)
+  tab.resize(width, height)
+  for label in ["Next day", "Fetch the rope", "Call Grandpa", "Call Grandma"] {
+    expect_in_plain_view(tab, label, width, height)
+    tab.click(label)
+    wait(1500ms)
+  }
+
+  expect_in_plain_view(tab, css(".verdict"), width, height)
+  bring_into_view(tab, "Sow for suppleness: more stretch", width, height)
+  tab.click("Sow for suppleness: more stretch")
+  expect text_of(tab, "hgroup p") == "Year 2 · Day 1 of 42"
+  expect_strain_in_view(tab, width, height)
+}
