@@ -286,16 +286,8 @@ body { background: var(--paper) }
 .book .shortcuts { display: block; columns: 13rem; column-gap: 2rem }
 .book .shortcuts > div { break-inside: avoid }
 
-/* On a narrow screen everything is in one column, and the main button stays within reach. */
-@media (max-width: 56rem) {
-  .game {
-    display: flex;
-    flex-direction: column;
-    gap: 0.5rem;
-    height: auto;
-    max-width: 40rem;
-    padding: 0.6rem;
-  }
+/* A narrow window and a short one both get smaller controls, with the chores before the bars. */
+@media (max-width: 56rem), (320px <= height <= 40rem) and (min-aspect-ratio: 3/2) {
   .masthead { flex-direction: column; align-items: stretch }
   .masthead hgroup {
     display: flex;
@@ -307,13 +299,9 @@ body { background: var(--paper) }
   .masthead hgroup p { margin: 0; font-size: 0.8rem }
   .forecast { grid-template-columns: repeat(6, minmax(0, 1fr)); gap: 0.2rem }
   .forecast li { font-size: 0.68rem }
-  .stage { height: min(88vw, 28rem) }
   .speech { display: block; min-height: 4.3rem; padding: 0.4rem 0.7rem; font-size: 0.92rem }
   .speech strong { margin-inline-end: 0.5rem }
-  /* The ring and the bars can be scrolled out of sight, so a warning stays in the window. */
-  .speech.alarming { position: sticky; inset-block: 0.25rem; z-index: 2 }
-  html { scroll-padding-top: 5rem }
-  .panel { gap: 0.5rem; overflow: visible }
+  .panel { gap: 0.5rem }
   .figures { padding-block: 0 }
   .figures dd { font-size: 1.4rem }
   .figures, .morning, .pace { order: -1 }
@@ -323,5 +311,65 @@ body { background: var(--paper) }
   .chores svg { display: none }
   .chores .chore { min-width: 0; padding-inline: 0.5rem 0.1rem; white-space: normal }
   .bars { height: 3.75rem }
+}
+
+/* On a narrow screen everything is in one column, and the main button stays within reach. */
+@media (max-width: 56rem) {
+  .game {
+    display: flex;
+    flex-direction: column;
+    gap: 0.5rem;
+    height: auto;
+    max-width: 40rem;
+    padding: 0.6rem;
+  }
+  .stage { height: min(88vw, 28rem) }
+  /* The ring and the bars can be scrolled out of sight, so a warning stays in the window. */
+  .speech.alarming { position: sticky; inset-block: 0.25rem; z-index: 2 }
+  html { scroll-padding-top: 5rem }
+  .panel { overflow: visible }
   .pace { position: sticky; bottom: 0.5rem; z-index: 1 }
+}
+
+/* In a short, wide window, as on a sideways phone, the picture has the whole height and only the
+   panel scrolls. Grandpa is below the chores, so that a longer line doesn't move them. */
+@media (min-width: 640px) and (320px <= height <= 40rem) and (min-aspect-ratio: 3/2) {
+  .game {
+    position: relative;
+    display: grid;
+    grid-template:
+      "stage masthead" auto
+      "stage panel" minmax(0, 1fr)
+      "stage advice" auto
+      / minmax(0, 1fr) clamp(304px, 44vw, 28rem);
+    gap: 0.3rem 0.5rem;
+    height: 100dvh;
+    max-width: 110rem;
+    padding: 0.375rem;
+  }
+  .masthead { gap: 0.2rem }
+  .masthead h1 { font-size: 0.95rem }
+  .masthead hgroup p { font-size: 0.75rem; line-height: 1.2 }
+  .forecast li { gap: 0; padding: 0.1rem 0 }
+  .forecast svg { width: 1rem; height: 1rem }
+  .stage { height: auto }
+  .speech { min-height: 3.4rem; padding: 0.2rem 0.6rem; font-size: 0.8rem; line-height: 1.2 }
+  .speech.alarming { position: static }
+  .panel { margin-block: 0; padding-block: 0; overflow-y: auto }
+  .pace { position: static }
+  .big { min-height: 2.5rem }
+  .morning { order: -2; padding: 0.1rem 0.3rem 0.3rem }
+  .morning h2, .skin h2 { margin-bottom: 0.1rem; font-size: 0.95rem }
+  .skin { padding: 0.3rem 0.6rem }
+  .closeup { font-size: 0.85rem }
+  .chores { grid-template-columns: 1.2fr 1fr 1fr }
+  .chores .chore { min-height: 2.4rem; padding: 0.2rem 0 0.2rem 0.35rem; font-size: 0.8rem }
+  .chores small { font-size: 0.68rem }
+
+  /* Until the rope is tied, the day's button is lifted out of the panel, to a row of its own. */
+  .summer {
+    grid-template-areas: "stage masthead" "stage panel" "stage advice" "stage pace";
+    grid-auto-rows: 2.5rem;
+  }
+  .summer .pace { position: absolute; grid-area: pace; inset: 0 }
 }

@@ -25,7 +25,7 @@ view Page() {
     "Harvest day"
   }
 
-  <main class="game" on.keydown={keys.press(event)}>
+  <main class="game" class.summer={play.game.rope is none} on.keydown={keys.press(event)}>
     <header class="masthead">
       <hgroup>
         <h1>"The Enormous Turnip"</h1>

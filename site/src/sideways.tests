@@ -77,8 +77,10 @@ fn bring_into_view(tab: BrowserTab, control: Str, width: Int, height: Int) {
 
 test "in the smallest wide window, each control can be brought fully into view" {
   set_time_limit(120s)
-  tab = open_on_longest_line()
+  tab = open_plot(Plot { stretches: [(0, 400), (11, 400)] })
   tab.resize(640, 320)
+
+  // This gives Undo something to do, since a disabled control can't be pointed at.
   tab.press("z")
   controls = [
     "Undo", "Water sister", "Water turnip", "Shade left", "Shade right", "Heap left", "Heap right",
