@@ -34,3 +34,69 @@ test "a first visit and a readable save get no notice" {
   tab.reload()
   expect not tab.is_visible(notice)
 }
+
+test "whatever is wrong with a save, the notice and the save both stay until a move is made" {
+  set_time_limit(120s)
+  whole = Plot { years: [(612, 2, 12)] }.json()
+  saves: List<Text> = ["", "null", "\{}", whole[..whole.size / 2], Plot { flesh: 900_000 }.json()]
+  moves: List<List<Text>> = [
+    ["Next day"],
+    ["Shade left"],
+    ["Thin its leaf"],
+    ["Harvest early", "Fetch the rope"],
+    ["Heap right", "Undo"],
+  ]
+
+  at = each(0..5)
+  tab = open_on_save(saves[at])
+  idle_clicks = ["Sound", "Almanac", "Back to the garden", "Harvest early", "Keep growing"]
+  for label in idle_clicks { tab.click(label) }
+  tab.click(css(".bar:nth-of-type(5)"))
+  tab.press("u")
+  wait(2s)
+  expect tab.stored(:local, "turnip") == saves[at] and tab.is_visible(notice)
+  for label in moves[at] { tab.click(label) }
+  expect tab.stored(:local, "turnip.unread") == saves[at] and not tab.is_visible(notice)
+}
+
+test "a garden whose save goes bad while it's open plays on, and isn't called a new seed" {
+  tab = open_plot(Plot {})
+  tab.store(:local, "turnip", "not a save", is_heard: each(true, false))
+  expect not tab.is_visible(notice)
+  tab.click("Next day")
+  expect text_of(tab, ".date") == "Day 22 of 42" and not tab.is_visible(notice)
+  expect tab.stored(:local, "turnip.unread") == "not a save"
+}
+
+test "the notice goes with the first move, even when nothing can be saved" {
+  tab = open_on_save("not a save")
+  tab.set_storage_full(true)
+  expect tab.is_visible(notice)
+  tab.click("Water turnip")
+  expect not tab.is_visible(notice) and tab.stored(:local, "turnip") == "not a save"
+}
+
+test "the notice goes from every tab when one of them makes a move" {
+  first = open_on_save("not a save")
+  second = open_tab("/")
+  expect first.is_visible(notice) and second.is_visible(notice)
+  second.click("Water turnip")
+  expect not first.is_visible(notice) and text_of(first, ".chores-left") == "1 left today"
+}
+
+test "in any window the notice is in view and covers nothing, and no control moves when it goes" {
+  set_time_limit(120s)
+  (width, height) = each((320, 460), (390, 760), (600, 300), (640, 320), (932, 370), (1280, 800))
+  tab = open_on_save("not a save", width: width, height: height)
+  tab.scroll_by(css(".panel"), 0.0, 2000.0)
+  tab.reload()
+  wait(1s)
+  expect_in_plain_view(tab, css("p", text: notice), width, height)
+  box = tab.bounding_box(css("p", text: notice))
+  expect not tab.bounding_boxes(css("button, canvas, .speech")).any(part => part.overlaps(box))
+
+  // Otherwise the second of two quick clicks on a chore could land on another.
+  before = tab.bounding_boxes(css(".chore, #onward"))
+  tab.press("z")
+  expect not tab.is_visible(notice) and tab.bounding_boxes(css(".chore, #onward")) == before
+}
