@@ -40,8 +40,20 @@ body { background: var(--paper) }
   color: var(--primary-text);
 }
 
+/* The notice takes its room from the stage, so no control moves when it goes. */
+.picture { grid-area: stage; display: flex; flex-direction: column; gap: 0.4rem }
+.lost-save {
+  margin: 0;
+  padding: 0.4rem 0.7rem;
+  border: 1px solid #c9861a;
+  border-radius: 12px;
+  background: #fff0c2;
+  font-size: 0.9rem;
+  line-height: 1.25;
+}
+
 .stage {
-  grid-area: stage;
+  flex: 1;
   position: relative;
   overflow: hidden;
   border-radius: 18px;
@@ -323,7 +335,7 @@ body { background: var(--paper) }
     max-width: 40rem;
     padding: 0.6rem;
   }
-  .stage { height: min(88vw, 28rem) }
+  .picture { height: min(88vw, 28rem) }
   /* The ring and the bars can be scrolled out of sight, so a warning stays in the window. */
   .speech.alarming { position: sticky; inset-block: 0.25rem; z-index: 2 }
   html { scroll-padding-top: 5rem }
@@ -352,7 +364,7 @@ body { background: var(--paper) }
   .masthead hgroup p { font-size: 0.75rem; line-height: 1.2 }
   .forecast li { gap: 0; padding: 0.1rem 0 }
   .forecast svg { width: 1rem; height: 1rem }
-  .stage { height: auto }
+  .picture { height: auto }
   .speech { min-height: 3.4rem; padding: 0.2rem 0.6rem; font-size: 0.8rem; line-height: 1.2 }
   .speech.alarming { position: static }
   .panel { margin-block: 0; padding-block: 0; overflow-y: auto }

@@ -33,7 +33,10 @@ view Page() {
       </hgroup>
       if play.game.is_growing() { <Forecast/> }
     </header>
-    <Stage/>
+    <div class="picture">
+      if play.has_lost_save { <LostSave/> }
+      <Stage/>
+    </div>
     <Speech/>
     <aside class="panel">
       if play.game.rope is some(rope) { <HarvestPanel rope={rope}/> } else { <SummerPanel/> }
@@ -41,6 +44,19 @@ view Page() {
     </aside>
     <dialog.ConfirmDialog/>
   </main>
+}
+
+view LostSave() {
+  // A reload puts the scroll back as it was, which may have the notice out of sight.
+  task come_into_view {
+    _ = await Window.next_frame()
+    Window.scroll("html", 0, 0)
+  }
+
+  <p class="lost-save" role="alert">
+    "Your saved garden couldn't be read, so this is a new seed. "
+    "Your first move will set the old save aside."
+  </p>
 }
 
 type Book = help | almanac

@@ -25,6 +25,9 @@ task keep_first_seed {
   }
 }
 
+// Whether the first seed stands in for a save that can't be read.
+pub live has_lost_save = @saved.is_unreadable and @saved.found is none
+
 pub live game = @saved.value
 pub live garden = @game.garden()
 pub live readings = readings_of(@garden)
@@ -118,7 +121,10 @@ pub fn do_chore(chore: Chore, press: Press) {
   }
 }
 
-pub fn undo_chore(press: Press) { _ = make_move(press, game => game.undo_chore()) }
+pub fn undo_chore(press: Press) {
+  // With nothing to undo it isn't a move, and mustn't replace a save that can't be read.
+  if not @game.chores.is_empty() { _ = make_move(press, game => game.undo_chore()) }
+}
 
 pub fn pass_day(press: Press) {
   if not @can_pass_day { return }
