@@ -378,6 +378,9 @@ body { background: var(--paper) }
   .chores .chore { min-height: 2.4rem; padding: 0.2rem 0 0.2rem 0.35rem; font-size: 0.8rem }
   .chores small { font-size: 0.68rem }
 
+  /* Stet's own messages, such as that a save failed, would lie over Grandpa and the day's button. */
+  #notices { inset: 0.375rem 0.375rem auto auto; width: 304px }
+
   /* Until the rope is tied, the day's button is lifted out of the panel, to a row of its own. */
   .summer {
     grid-template-areas: "stage masthead" "stage panel" "stage advice" "stage pace";
