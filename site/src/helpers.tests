@@ -1,6 +1,7 @@
 // Ways to open the page on a garden whose every number is known.
 import json
 import test_tabs { BrowserTab, css, open_blank_tab }
+import ./rules/game { Game }
 
 // A saved game, which is written out by hand so that the tests don't lean on the rules. Unless a
 // test says otherwise, the turnip weighs 480 kg, and every patch grows 144 on a cloudy day, on top
@@ -13,6 +14,8 @@ pub data Plot {
   skies: List<Text> = [],
   moisture: Int = 55,
   flesh: Int = 10_000,
+  // How far the skin is behind the flesh.
+  lag: Int = 300,
   // The patches that can't stretch the usual 1000.
   stretches: List<(Int, Int)> = [],
   cracked: List<Int> = [],
@@ -20,6 +23,7 @@ pub data Plot {
   swollen: List<Int> = [],
   // The leaves that aren't at their full 100.
   leaves: List<(Int, Int)> = [],
+  leaf_vigors: List<Int> = List.filled(12, 100),
   sister_moisture: Int = 55,
   ripeness: Int = 0,
   // The kilos, cracks and helpers of each earlier year.
@@ -29,12 +33,12 @@ pub data Plot {
 fn Plot.patch_json(self, place: Int) -> Text {
   flesh = if @swollen.has(place) { @flesh * 3 / 2 } else { @flesh }
   stretch = @stretches.first_where(pair => pair.0 == place).map(pair => pair.1) else 1000
-  "\{\"flesh\":{flesh},\"skin\":{flesh - 300},\"stretch\":{stretch},\"is_cracked\":{@cracked.has(place)}}"
+  "\{\"flesh\":{flesh},\"skin\":{flesh - @lag},\"stretch\":{stretch},\"is_cracked\":{@cracked.has(place)}}"
 }
 
 fn Plot.leaf_json(self, place: Int) -> Text {
   size = @leaves.first_where(pair => pair.0 == place).map(pair => pair.1) else 100
-  "\{\"size\":{size},\"vigor\":100}"
+  "\{\"size\":{size},\"vigor\":{@leaf_vigors[place]}}"
 }
 
 pub fn Plot.json(self) -> Text {
@@ -50,6 +54,23 @@ pub fn Plot.json(self) -> Text {
     "leaves":[{leaves.join(",")}],"patches":[{patches.join(",")}],
     "sister":\{"moisture":{@sister_moisture},"ripeness":{@ripeness}}}}
     """
+}
+
+// The first morning of a summer that has the same week six times over, and leaves that get greedier
+// from left to right. The rivals' figures in it are known.
+pub fn plain_summer(years: List<(Int, Int, Int)> = []) -> Game {
+  week = ["morning_sun", "cloudy", "shower", "evening_sun", "scorcher", "scorcher", "downpour"]
+  plot = Plot {
+    day: 0,
+    skies: List.filled_by(42, day => week[day % 7]),
+    flesh: 1500,
+    lag: 0,
+    leaves: List.filled_by(12, place => (place, 40)),
+    leaf_vigors: List.filled_by(12, place => 80 + 5 * place),
+    years,
+  }
+
+  json.decode<Game>(plot.json())
 }
 
 pub fn open_plot(plot: Plot) -> BrowserTab {

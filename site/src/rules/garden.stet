@@ -48,7 +48,18 @@ pub fn Garden.new(seed: Seed, luck: u32) -> Garden {
 
   var rng = random.new(luck)
   weather = draw_summer(edit rng)
-  leaves = List.filled_by(patch_count, _ => Leaf { size: 40, vigor: rng.between(75, 135) })
+  seedling(seed, weather, List.filled_by(patch_count, _ => rng.between(75, 135)))
+}
+
+// The first morning of this same summer, if this seed had been sown.
+pub fn Garden.resown(self, seed: Seed) -> Garden {
+  seedling(seed, @weather, @leaves.map(leaf => leaf.vigor))
+}
+
+fn seedling(seed: Seed, weather: List<Sky>, vigors: List<LeafVigor>) -> Garden {
+  proved require weather.size == summer_days and vigors.size == patch_count
+
+  leaves = vigors.map(vigor => Leaf { size: 40, vigor })
   patches = List.filled(patch_count, Patch(seed.best_stretch()))
   Garden { seed, weather, day: 0, bed: Bed {}, leaves, patches, sister: Sister {} }
 }
