@@ -2,7 +2,10 @@
 import json { Json }
 import ./chore { Chore, chores_a_day }
 import ./garden { Garden }
+import ./judging { Card }
+import ./lineup { Entry, Lineup }
 import ./outline { Place }
+import ./rival { rival_seed }
 import ./rope { Kilos, Rope }
 import ./seed { Seed, top_grade }
 import ./sister { Virtue, offspring }
@@ -145,6 +148,24 @@ pub fn Game.call_helper(edit self) {
   }
 
   if edit @rope is some(rope) { rope.call_helper() }
+}
+
+// What each rival began this summer with.
+fn Game.rivals_seedling(self) -> Garden { @morning.resown(rival_seed(@earlier_years.size)) }
+
+fn Game.entry(self) -> Entry {
+  card = Card { kilos: @rope?.weight else @morning.kilos(), cracks: @morning.cracks() }
+  Entry { grower: :player, garden: @morning, card }
+}
+
+// All that may be seen of the rivals until the turnip is out.
+pub fn Game.over_the_fence(self) -> Lineup { Lineup(@entry(), @rivals_seedling(), false) }
+
+// The village show, once the turnip is out.
+pub fn Game.show(self) -> Lineup? {
+  rope = try @rope
+  if not rope.is_out() { return none }
+  Lineup(@entry(), @rivals_seedling(), true)
 }
 
 // This year's result, once the turnip is out of the ground.

@@ -1,6 +1,6 @@
 import json
 import ./game { Game }
-import ../helpers { Plot, plain_summer }
+import ../helpers { Plot, follow_list, plain_summer }
 
 fn figures(rival: Rival, days: Day, earlier_years: Size = 0) -> (Int, Int) {
   garden = rival.grow(plain_summer().garden().resown(rival_seed(earlier_years)), days).garden
@@ -30,29 +30,6 @@ test "the Colonel thins the leftmost of the worst whole patches, and only above 
 test "the Colonel heaps if the worst patch's leaf is gone, and doesn't thin another" {
   plot = Plot { stretches: [(4, 350), (9, 440)], lag: 340, leaves: [(4, 0), (9, 30)] }
   expect morning_in(plot, :colonel) == [:heap(:left), :heap(:left)]
-}
-
-// A rival's list, word for word, as the player would follow it.
-fn follow_list(rival: Rival, edit game: Game) {
-  garden = game.garden()
-  whole = List.filled_by(12, at => at).filter(at => not garden.patches[at].is_cracked)
-  var list = List<Chore>()
-  if rival == :vera and not garden.bed.left.is_shaded { list.push(:shade(:left)) }
-  if rival == :vera and not garden.bed.right.is_shaded { list.push(:shade(:right)) }
-  if rival != :colonel { list.push(:water) }
-  if rival == :colonel {
-    highest = whole.map(at => garden.strain_tonight(at)).max() else 0
-    if highest > 100 {
-      list.push(:thin(whole.filter(at => garden.strain_tonight(at) == highest)[0]))
-    }
-
-    var trial = copy game
-    trial.do_chore(:water)
-    if not whole.any(at => trial.garden().strain_tonight(at) > 90) { list.push(:water) }
-    list.extend([:heap(:left), :heap(:right)])
-  }
-
-  if list.first_where(chore => game.can_do(chore)) is some(chore) { game.do_chore(chore) }
 }
 
 test "a player who follows a rival's list does the same chores, and grows the same turnip" (
