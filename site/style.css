@@ -268,6 +268,7 @@ body { background: var(--paper) }
 
 .verdict { display: flex; align-items: center; gap: 0.9rem; outline: none }
 .verdict h2 { margin: 0; font: bold 1.45rem var(--font-heading) }
+.placing { font-weight: 600 }
 .rosette {
   display: grid;
   flex: none;

@@ -4,9 +4,17 @@ import extra/data_table
 import widgets/dialog
 import ./play
 import ./rules/game { Harvest }
-import ./rules/prize { prize_for }
 
-data Entry { year: Int, kilos: Int, cracks: Int, helpers: Int, prize: Text }
+data Entry {
+  year: Int,
+  kilos: Int,
+  cracks: Int,
+  helpers: Int,
+  score: Int?,
+  rank: Int?,
+  prize: Text,
+}
+
 Entry is fields.Fields
 
 const columns = [
@@ -14,6 +22,8 @@ const columns = [
   data_table.column("kilos", "Kilos", numeric: true),
   data_table.column("cracks", "Cracks", numeric: true),
   data_table.column("helpers", "Helpers", numeric: true),
+  data_table.column("score", "Score", numeric: true),
+  data_table.column("rank", "Place", numeric: true),
   data_table.column("prize", "Prize", sortable: false, width: 190),
 ]
 
@@ -25,8 +35,15 @@ fn entries_of(earlier: [Harvest], latest: Harvest?) -> List<Entry> {
 }
 
 fn entry_of(year: Int, harvest: Harvest) -> Entry {
-  prize = prize_for(harvest.kilos).label
-  Entry { year, kilos: harvest.kilos, cracks: harvest.cracks, helpers: harvest.helpers, prize }
+  Entry {
+    year,
+    kilos: harvest.kilos,
+    cracks: harvest.cracks,
+    helpers: harvest.helpers,
+    score: harvest.standing?.score,
+    rank: harvest.standing?.rank,
+    prize: harvest.prize().label,
+  }
 }
 
 pub view Almanac(on.close) {

@@ -1,6 +1,6 @@
 // Ways to open the page on a garden whose every number is known.
 import json
-import test_tabs { BrowserTab, css, open_blank_tab }
+import test_tabs { BrowserTab, css, open_blank_tab, wait }
 import ./rules/chore { Chore }
 import ./rules/game { Game }
 import ./rules/rival { Rival }
@@ -122,12 +122,23 @@ pub fn follow_list(rival: Rival, edit game: Game, safe_reading: Int = 90) {
   if list.first_where(chore => game.can_do(chore)) is some(chore) { game.do_chore(chore) }
 }
 
-pub fn open_plot(plot: Plot) -> BrowserTab {
+pub fn open_plot(plot: Plot) -> BrowserTab { open_save(plot.json()) }
+
+pub fn open_game(game: Game) -> BrowserTab { open_save(json.encode(game)) }
+
+pub fn open_save(save: Str) -> BrowserTab {
   tab = open_blank_tab()
   tab.set_frame_rate(5)
-  tab.store(:local, "turnip", plot.json())
+  tab.store(:local, "turnip", save)
   tab.visit("/")
   tab
+}
+
+pub fn call_helpers(tab: BrowserTab, count: Int) {
+  for _ in 0..count {
+    tab.click(css("#onward"))
+    wait(1500ms)
+  }
 }
 
 pub fn text_of(tab: BrowserTab, selector: Str) -> Text { tab.texts(css(selector)).join(" | ") }

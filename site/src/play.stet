@@ -41,6 +41,10 @@ pub live splits: List<Place> = if @game.is_growing() {
 // The result is kept back until the last helper has finished heaving.
 pub live harvest = if call_helper.running { none } else { @game.harvest() }
 
+// The rivals' final turnips are kept back just as long.
+live show = if @harvest is none { none } else { @game.show() }
+pub live lineup = @show else @game.over_the_fence()
+
 // The patch that the panel describes. It's the most strained, until the player picks another.
 var chosen: Place? = none
 pub live focus: Place = @chosen else most_strained(@readings)?.place else 0

@@ -1,14 +1,7 @@
-import test_tabs { BrowserTab, css, wait }
-import ../helpers { Plot, open_plot, text_of }
+import test_tabs { css, wait }
+import ../helpers { Plot, call_helpers, open_plot, text_of }
 
 with test_tabs
-
-fn call_helpers(tab: BrowserTab, count: Int) {
-  for _ in 0..count {
-    tab.click(css("#onward"))
-    wait(1500ms)
-  }
-}
 
 // A saved harvest of a turnip that Grandpa can pull up alone.
 fn with_rope(plot: Plot, helpers: Int) -> Text {
@@ -27,7 +20,10 @@ test "the turnip comes out with the first helper who brings the pull up to its w
   expect tab.is_visible("Has anyone tried a spade?") and not tab.is_visible(css(".verdict"))
   wait(1500ms)
   expect text_of(tab, ".figures dd") == "480 kg | 116 kg | 625 kg"
-  expect text_of(tab, ".verdict h2") == "Second prize"
+
+  // Under a sky that's always cloudy, the Colonel can water as often as Ivan, and both get 539.
+  expect text_of(tab, ".verdict h2, .placing")
+    == "Third prize | Place 3, with a score of 480. Ivan and the Colonel won."
   expect text_of(tab, ".verdict p")
     == "It took 6 relatives and 4 pets, and came up with not a crack on it."
   expect tab.texts(css(".rope li span"))[..4] == ["Grandpa", "+90 kg", "Grandma", "+70 kg"]
@@ -165,7 +161,7 @@ test "a giant takes the whole household and some cousins, and the heaps hold it 
   expect text_of(tab, ".speech span") == "A distant cousin took hold, and out came the turnip!"
   expect text_of(tab, ".verdict p") == "It took 9 relatives and 7 pets, and came up with 1 crack."
   tab.click("Almanac")
-  expect text_of(tab, "tbody td") == "1 | 1262 | 1 | 16 | County champion"
+  expect text_of(tab, "tbody td") == "1 | 1262 | 1 | 16 | 1198 | 1 | County champion"
 }
 
 test "a yes to an early harvest doesn't pull up a seedling that another tab has since sown" {

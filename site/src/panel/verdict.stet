@@ -3,13 +3,13 @@ import icons { Icon }
 import ../play
 import ../press { press_of }
 import ../rules/game { Harvest }
-import ../rules/prize { prize_for }
 import ../rules/rope { Rope }
 import ../rules/seed { top_grade }
 import ../rules/sister { Virtue }
+import ../words { who_won }
 
 pub view Verdict(harvest: Harvest, rope: Rope) {
-  live prize = prize_for(harvest.kilos)
+  live prize = harvest.prize()
   live pets = rope.line().count(helper => helper.is_pet)
   live people = (harvest.helpers - @pets).with_noun("relative", "relatives")
   live crew = if @pets == 0 { @people } else { "{@people} and {@pets.with_noun("pet", "pets")}" }
@@ -23,6 +23,12 @@ pub view Verdict(harvest: Harvest, rope: Rope) {
     <div class="rosette prize-{@prize.name}"><Icon name={icons.award}/></div>
     <div>
       <h2>{@prize.label}</h2>
+      if harvest.standing is some(standing) {
+        <div class="placing">
+          "Place {standing.rank}, with a score of {standing.score.with_commas()}. "
+          {who_won(play.lineup.winners())}
+        </div>
+      }
       <p>"It took {@crew}, and came up with {@skin}."</p>
     </div>
   </section>

@@ -2,17 +2,21 @@
 import json { Json }
 import ./chore { Chore, chores_a_day }
 import ./garden { Garden }
-import ./judging { Card }
+import ./judging { Card, Standing }
 import ./lineup { Entry, Lineup }
 import ./outline { Place }
+import ./prize { Prize, prize_by_weight }
 import ./rival { rival_seed }
 import ./rope { Kilos, Rope }
 import ./seed { Seed, top_grade }
 import ./sister { Virtue, offspring }
 import ./weather { summer_days }
 
-pub data Harvest { kilos: Kilos, cracks: Size, helpers: Size }
+// A year that ended before there were rivals has no standing.
+pub data Harvest { kilos: Kilos, cracks: Size, helpers: Size, standing: Standing? = none }
 pub Harvest is Json
+
+pub fn Harvest.prize(self) -> Prize { @standing?.prize() else prize_by_weight(@kilos) }
 
 pub type Game {
   // The garden before today's chores, which are kept apart so that they can be taken back.
@@ -178,8 +182,8 @@ pub fn Game.harvest(self) -> Harvest? {
   }
 
   rope = try @rope
-  if not rope.is_out() { return none }
-  Harvest { kilos: rope.weight, cracks: @morning.cracks(), helpers: rope.helpers }
+  standing = (try @show()).standing(0)
+  Harvest { kilos: rope.weight, cracks: @morning.cracks(), helpers: rope.helpers, standing }
 }
 
 pub fn Game.next_seed(self, virtue: Virtue) -> Seed {

@@ -68,7 +68,8 @@ test "a harvest's record counts the cousins too" {
   var game = Game { ..Game(1), rope: Rope(1500, 301) }
   while game.harvest() is none { game.call_helper() }
   game.sow(:vigor, 2)
-  expect game.earlier_years == [Harvest { kilos: 1500, cracks: 0, helpers: 18 }]
+  standing = Standing { score: 1500, rank: 1 }
+  expect game.earlier_years == [Harvest { kilos: 1500, cracks: 0, helpers: 18, standing }]
 }
 
 type Move = chore(Chore) | undo | pass(days: u8) | harvest | call | sow(Virtue)

@@ -230,7 +230,7 @@ pub fn Garden.after_day(self) -> Garden {
   }
 
   Garden {
-    ..self,
+    ..copy self,
     day: @day + 1,
     bed: @bed.after_day(@sky()),
     leaves: @leaves.map(leaf => Leaf { ..leaf, size: min(leaf.size + leaf_growth, full_leaf) }),

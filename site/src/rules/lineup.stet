@@ -10,6 +10,13 @@ pub const days_in_view = 35
 
 pub type Grower = player | rival(Rival)
 
+pub fn Grower.mention(self) -> Str {
+  match self {
+    :player => "you"
+    :rival(rival) => rival.mention
+  }
+}
+
 // The last chores are those of the day before. The player has none, and nor has anyone on day 1.
 pub data Entry { key grower: Grower, garden: Garden, card: Card, last_chores: List<Chore>? = none }
 

@@ -1,4 +1,5 @@
-// The village show, where a turnip is judged on its weight alone.
+// The prizes of the village show. Before there were rivals, each was won from a weight in kilos,
+// and those years keep what they won.
 
 pub table Prize | label: Str            | kilos: Int {
   thanks        | "Thanks for coming"   | 0
@@ -10,17 +11,17 @@ pub table Prize | label: Str            | kilos: Int {
   legend        | "The stuff of legend" | 1800
 }
 
-pub fn prize_for(kilos: Int) -> Prize {
+pub fn prize_by_weight(kilos: Int) -> Prize {
   Prize.all.last_where(prize => prize.kilos <= kilos) else :thanks
 }
 
 pub fn next_prize(kilos: Int) -> Prize? { Prize.all.first_where(prize => prize.kilos > kilos) }
 
-expect prize_for(599) == :second and next_prize(599) == :first
-expect prize_for(600) == :first and next_prize(1800) is none
+expect prize_by_weight(599) == :second and next_prize(599) == :first
+expect prize_by_weight(600) == :first and next_prize(1800) is none
 
 test "each prize begins at its own weight" {
   for rank, kilos in [150, 300, 450, 600, 1000, 1800] {
-    expect Int(prize_for(kilos - 1)) == rank and Int(prize_for(kilos)) == rank + 1
+    expect Int(prize_by_weight(kilos - 1)) == rank and Int(prize_by_weight(kilos)) == rank + 1
   }
 }
