@@ -240,13 +240,8 @@ body { background: var(--paper) }
 
 .panel > footer { display: flex; flex-wrap: wrap; margin-top: auto }
 .panel > footer .icon { margin-inline-start: auto }
-.ambition {
-  gap: 0.3rem;
-  padding: 0 0.9rem;
-  font-size: 0.85rem;
-  font-weight: 400;
-  color: var(--muted-foreground);
-}
+.neighbors { display: flex; align-items: center; gap: 0.5rem }
+.neighbors p { flex: 1; margin: 0; padding-inline-start: 0.9rem; font-size: 0.85rem; line-height: 1.2 }
 
 /* The harvest. */
 .figures.pulling { grid-template-columns: repeat(3, auto); justify-content: space-between }

@@ -4,6 +4,7 @@ import ../play
 import ../press { press_of }
 import ../rules/rope { Rope }
 import ../words { capitalized, in_kilos }
+import ./neighbors { Neighbors }
 import ./verdict { NextSeed, Verdict }
 
 pub view HarvestPanel(rope: Rope) {
@@ -20,7 +21,6 @@ pub view HarvestPanel(rope: Rope) {
   </dl>
   if play.harvest is some(harvest) {
     <Verdict harvest={harvest} rope={rope}/>
-    <NextSeed/>
   } else {
     <div class="pace">
       <button
@@ -38,6 +38,8 @@ pub view HarvestPanel(rope: Rope) {
       </button>
     </div>
   }
+  <Neighbors/>
+  if play.harvest is not none { <NextSeed/> }
   <RopeCard rope={rope}/>
 }
 

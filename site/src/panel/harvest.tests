@@ -40,7 +40,6 @@ test "a double click calls one helper, and a reload keeps them on the rope" {
 
 test "an early harvest is asked about first, and doesn't open the crack that was coming" {
   tab = open_plot(Plot { stretches: [(1, 400)] })
-  expect text_of(tab, ".ambition") == "Next: First prize at 600 kg"
   tab.click("Harvest early")
   tab.click("Keep growing")
   expect text_of(tab, ".date") == "Day 21 of 42"

@@ -2,9 +2,9 @@
 import icons { Icon }
 import ../play
 import ../press { press_of }
-import ../rules/prize { next_prize }
 import ../words { in_kilos }
 import ./chores { ChoreCard }
+import ./neighbors { Neighbors }
 import ./skin { SkinCard }
 
 pub view SummerPanel() {
@@ -20,7 +20,7 @@ pub view SummerPanel() {
   } else {
     <Pace/>
   }
-  <Ambition kilos={play.garden.kilos()}/>
+  <Neighbors/>
 }
 
 view Figures() {
@@ -47,13 +47,4 @@ view Pace() {
       <Icon name={icons.arrow_right}/>
     </button>
   </div>
-}
-
-view Ambition(kilos: Int) {
-  prize = next_prize(kilos) else return
-
-  <label class="ambition">
-    <span>"Next: {prize.label} at {in_kilos(prize.kilos)}"</span>
-    <progress value={kilos} max={prize.kilos}></progress>
-  </label>
 }

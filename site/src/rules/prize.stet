@@ -15,11 +15,6 @@ pub fn prize_by_weight(kilos: Int) -> Prize {
   Prize.all.last_where(prize => prize.kilos <= kilos) else :thanks
 }
 
-pub fn next_prize(kilos: Int) -> Prize? { Prize.all.first_where(prize => prize.kilos > kilos) }
-
-expect prize_by_weight(599) == :second and next_prize(599) == :first
-expect prize_by_weight(600) == :first and next_prize(1800) is none
-
 test "each prize begins at its own weight" {
   for rank, kilos in [150, 300, 450, 600, 1000, 1800] {
     expect Int(prize_by_weight(kilos - 1)) == rank and Int(prize_by_weight(kilos)) == rank + 1
