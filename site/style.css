@@ -242,6 +242,7 @@ body { background: var(--paper) }
 .panel > footer .icon { margin-inline-start: auto }
 .neighbors { display: flex; align-items: center; gap: 0.5rem }
 .neighbors p { flex: 1; margin: 0; padding-inline-start: 0.9rem; font-size: 0.85rem; line-height: 1.2 }
+.neighbors button:only-child { flex: 1 }
 
 /* The harvest. */
 .figures.pulling { grid-template-columns: repeat(3, auto); justify-content: space-between }
@@ -293,6 +294,50 @@ body { background: var(--paper) }
 .lessons dd { margin: 0 }
 .book .shortcuts { display: block; columns: 13rem; column-gap: 2rem }
 .book .shortcuts > div { break-inside: avoid }
+
+/* Over the fence, and the show. Each grower has a quarter of the width, under their turnip. */
+.lineup { width: min(60rem, 100vw - 0.75rem); max-height: calc(100dvh - 0.75rem) }
+.lineup[open] { display: grid; gap: 0.75rem }
+.lineup > *, .lineup hgroup > * { margin: 0 }
+.entries {
+  display: grid;
+  grid-template-columns: repeat(4, minmax(0, 1fr));
+  padding: 0;
+  list-style: none;
+}
+.entries li { margin: 0; padding: 0.4rem 0.9rem; border-radius: 12px; line-height: 1.3 }
+.entries .mine { background: #f3e7cd }
+.entries h3 { margin: 0 0 0.2rem; font: bold 1.25em var(--font-heading); white-space: nowrap }
+.entries dl { margin: 0 }
+.entries dl div { display: flex; justify-content: space-between; white-space: nowrap }
+.entries dt { font-weight: 400; color: var(--muted-foreground) }
+.entries dd { margin: 0; font-weight: 600; font-variant-numeric: tabular-nums }
+.entries p, .award { margin: 0.4em 0 0 }
+.award { display: flex; align-items: center; gap: 0.5em }
+.award .rosette { width: 3em; height: 3em; border-width: 0.25em }
+.award .rosette svg { width: 1.6em; height: 1.6em }
+
+@media (max-width: 44rem), (max-height: 34rem) {
+  .lineup { padding: 0.6rem 0.4rem; font-size: 0.8rem }
+  .lineup hgroup, .lineup footer { padding-inline: 0.3rem }
+  .entries li { padding: 0.3rem }
+  .entries h3 { font-size: 1.05em }
+}
+
+@media (max-width: 32rem) {
+  .award { flex-direction: column; gap: 0.2em; text-align: center }
+}
+
+/* In a short window the button joins the title, and the figures go in pairs. */
+@media (min-width: 600px) and (max-height: 34rem) {
+  .lineup[open] { grid-template-columns: 1fr auto; gap: 0.3rem; padding: 0.4rem }
+  .lineup > * { grid-column: 1 / -1 }
+  .lineup hgroup { grid-area: 1 / 1 }
+  .lineup footer { grid-area: 1 / 2; padding: 0 }
+  .lineup h2 { font-size: 1.1rem; line-height: 1.1 }
+  .entries dl { display: grid; grid-template: auto auto / 1fr 1fr; column-gap: 0.5em }
+  .entries p, .award { margin-top: 0.2em }
+}
 
 /* A narrow window and a short one both get smaller controls, with the chores before the bars. */
 @media (max-width: 56rem), (320px <= height <= 40rem) and (min-aspect-ratio: 3/2) {

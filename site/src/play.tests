@@ -155,7 +155,7 @@ test "the whole pause is owed after any dialog, even for a warning that came whi
   set_time_limit(120s)
   tab = open_plot(Plot { stretches: each([], [(1, 400)]) })
   tab.set_frame_rate(10)
-  tab.click(each("How to play", "Almanac", "Harvest early"))
+  tab.click(each("How to play", "Almanac", "Harvest early", "Over the fence"))
   tab.store(:local, "turnip", Plot { stretches: [(1, 400)] }.json())
   wait(1s)
   tab.press("escape")

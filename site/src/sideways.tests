@@ -84,7 +84,7 @@ test "in the smallest wide window, each control can be brought fully into view" 
   tab.press("z")
   controls = [
     "Undo", "Water sister", "Water turnip", "Shade left", "Shade right", "Heap left", "Heap right",
-    "Thin its leaf", "How to play", "Almanac", "Harvest early", "Sound",
+    "Thin its leaf", "Over the fence", "How to play", "Almanac", "Harvest early", "Sound",
   ]
   for control in controls { bring_into_view(tab, control, 640, 320) }
   bring_into_view(tab, css(".bars"), 640, 320)

@@ -1,11 +1,19 @@
 // How the player's turnip compares with the rivals'.
+import ../fence { Fence }
 import ../play
 import ../rules/lineup { Lineup }
 
 pub view Neighbors() {
+  var is_open = false
+  live is_judged = play.lineup.phase == :judged
+
   <div class="neighbors">
-    if play.lineup.phase != :judged { <p>{position_in(play.lineup)}</p> }
+    if not @is_judged { <p>{position_in(play.lineup)}</p> }
+    <button on.click={@is_open = true}>
+      if @is_judged { "See the show" } else { "Over the fence" }
+    </button>
   </div>
+  if @is_open { <Fence on.close={@is_open = false}/> }
 }
 
 fn position_in(lineup: Lineup) -> Text {
