@@ -299,17 +299,19 @@ body { background: var(--paper) }
 .lineup { width: min(60rem, 100vw - 0.75rem); max-height: calc(100dvh - 0.75rem) }
 .lineup[open] { display: grid; gap: 0.75rem }
 .lineup > *, .lineup hgroup > * { margin: 0 }
+.lineup canvas { width: 100%; height: min(30vw, 17rem, 100dvh - 20rem); border-radius: 12px }
 .entries {
   display: grid;
   grid-template-columns: repeat(4, minmax(0, 1fr));
+  gap: 0.5vw;
   padding: 0;
   list-style: none;
 }
-.entries li { margin: 0; padding: 0.4rem 0.9rem; border-radius: 12px; line-height: 1.3 }
-.entries .mine { background: #f3e7cd }
-.entries h3 { margin: 0 0 0.2rem; font: bold 1.25em var(--font-heading); white-space: nowrap }
+.entries li { margin: 0; padding: 0.4rem 0.9rem; border-radius: 10px; background: #f6ecd6; line-height: 1.3 }
+.entries .mine { background: #f3dfee }
+.entries h3 { margin: 0 0 0.2rem; font: bold 1.25em var(--font-heading) }
 .entries dl { margin: 0 }
-.entries dl div { display: flex; justify-content: space-between; white-space: nowrap }
+.entries dl div { display: flex; align-items: baseline; justify-content: space-between; white-space: nowrap }
 .entries dt { font-weight: 400; color: var(--muted-foreground) }
 .entries dd { margin: 0; font-weight: 600; font-variant-numeric: tabular-nums }
 .entries p, .award { margin: 0.4em 0 0 }
@@ -325,6 +327,7 @@ body { background: var(--paper) }
 }
 
 @media (max-width: 32rem) {
+  .lineup canvas { height: 36vw }
   .award { flex-direction: column; gap: 0.2em; text-align: center }
 }
 
@@ -334,6 +337,7 @@ body { background: var(--paper) }
   .lineup > * { grid-column: 1 / -1 }
   .lineup hgroup { grid-area: 1 / 1 }
   .lineup footer { grid-area: 1 / 2; padding: 0 }
+  .lineup canvas { height: clamp(5rem, 100dvh - 13rem, 26vw) }
   .lineup h2 { font-size: 1.1rem; line-height: 1.1 }
   .entries dl { display: grid; grid-template: auto auto / 1fr 1fr; column-gap: 0.5em }
   .entries p, .award { margin-top: 0.2em }

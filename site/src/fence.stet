@@ -1,11 +1,14 @@
 // The dialog that has all four turnips: a look over the fence, and then the village show.
+import browser
 import icons { Icon }
 import widgets/dialog
+import ./picture/row { draw_row }
 import ./play
 import ./rules/chore { Chore, chores_a_day }
 import ./rules/judging { Standing }
 import ./rules/lineup { Entry, Lineup, Phase, days_in_view }
 import ./rules/outline { name_of }
+import ./stage { sharpen }
 import ./words { capitalized, who_won }
 
 pub view Fence(on.close) {
@@ -17,6 +20,7 @@ pub view Fence(on.close) {
       <h2 tabindex="-1" autofocus>{@title}</h2>
       <p>{caption_of(play.lineup)}</p>
     </hgroup>
+    <Row/>
     <ul class="entries">
       for at, entry in play.lineup.entries {
         <EntryCard entry={entry} standing={play.lineup.standing(at)} phase={@phase}/>
@@ -34,6 +38,28 @@ fn caption_of(lineup: Lineup) -> Text {
   }
 }
 
+// The picture is still, so it's only painted when the turnips or the window change.
+view Row() {
+  task paint {
+    restart on play.lineup
+
+    loop {
+      await next_draw()
+      canvas = document.element("canvas#row")
+      pen = canvas.get_context("2d") else return
+      (width, height) = sharpen(canvas)
+      draw_row(pen, width, height, play.lineup)
+      await Window.wait_for(["resize"])
+    }
+  }
+
+  <canvas
+    id="row"
+    role="img"
+    aria-label="The four turnips at one scale, with their growers"
+  ></canvas>
+}
+
 view EntryCard(entry: Entry, standing: Standing?, phase: Phase) {
   <li class.mine={entry.grower == :player}>
     <h3>{capitalized(entry.grower.mention())}</h3>
@@ -41,9 +67,9 @@ view EntryCard(entry: Entry, standing: Standing?, phase: Phase) {
       if standing is some(placed) {
         <div><dt>"Place"</dt><dd>{placed.rank}</dd></div>
       } else if entry.grower == :player {
-        <div><dt>"Seen"</dt><dd>"today"</dd></div>
+        <div><dt>"As of"</dt><dd>"today"</dd></div>
       } else {
-        <div><dt>"Seen"</dt><dd>"day {entry.garden.day + 1}"</dd></div>
+        <div><dt>"On"</dt><dd>"day {entry.garden.day + 1}"</dd></div>
       }
       <div><dt>"Kilos"</dt><dd>{entry.card.kilos.with_commas()}</dd></div>
       <div><dt>"Cracks"</dt><dd>{entry.card.cracks}</dd></div>

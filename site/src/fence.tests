@@ -1,5 +1,8 @@
 import test_tabs { BrowserTab, css, wait }
-import ./helpers { call_helpers, idle_until, like_the_colonel, open_game, pulled_up, text_of }
+import ./rules/game { Game }
+import ./helpers {
+  call_helpers, expect_in_plain_view, idle_until, like_the_colonel, open_game, pulled_up, text_of,
+}
 
 with test_tabs
 
@@ -100,4 +103,37 @@ test "a shared first place leaves the second empty" {
     "Vera | 3 | 393 | 0 | 393 | Third prize",
     "The Colonel | 1 | 671 | 0 | 671 | First prize",
   ]
+}
+
+// The Colonel has thinned two leaves, which takes the most words to tell.
+fn wordiest_morning() -> Game {
+  var game = Game(0)
+  for _ in 0..21 { game.pass_day() }
+  expect game.over_the_fence().entries[3].last_chores == [:thin(11), :thin(0)]
+  game
+}
+
+test "on a phone, upright or sideways, all of the dialog can be read without scrolling" {
+  set_time_limit(120s)
+  years = List.filled(9, (1, 0, 1))
+  tab = open_game(match each(0..4) {
+    0 => wordiest_morning()
+    1 => idle_until(40, years: years)
+    2 => pulled_up(idle_until(43, years: years))
+    else => pulled_up(like_the_colonel(90))
+  })
+
+  tab.set_frame_rate(1)
+  tab.click(css(".neighbors button"))
+  for (width, height) in [(390, 760), (640, 320), (844, 340), (1280, 800)] {
+    tab.resize(width, height)
+    wait(1s)
+    for part in [".lineup hgroup", "#row", ".lineup button", ".entries li:last-child"] {
+      expect_in_plain_view(tab, css(part), width, height)
+    }
+
+    expect not tab.overflows_horizontally(css(".lineup, .entries li, .entries dl div"))
+    expect tab.bounding_boxes(css(".entries :is(dt, dd)")).all(text => text.height >= 14.0)
+    expect tab.bounding_box(css("#row")).height >= 100.0
+  }
 }

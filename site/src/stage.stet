@@ -48,14 +48,19 @@ fn advance(seconds: F64) {
   if Window.matches_media("(prefers-reduced-motion: reduce)") { @motion.time = 0.0 }
 }
 
-// Gives the canvas a pixel for each of the screen's, up to two across.
 fn fit(canvas: HTMLCanvasElement) -> Camera {
+  (width, height) = sharpen(canvas)
+  Camera(width, height, @motion)
+}
+
+// Gives a canvas a pixel for each of the screen's, up to two across. Returns its width and height.
+pub fn sharpen(canvas: HTMLCanvasElement) -> (F64, F64) {
   density = min(window.device_pixel_ratio, 2.0)
   width = (F64(canvas.client_width) * density).to_int_clamped(1, 8000)
   height = (F64(canvas.client_height) * density).to_int_clamped(1, 8000)
   if canvas.width != width { canvas.width = width }
   if canvas.height != height { canvas.height = height }
-  Camera(F64(width), F64(height), @motion)
+  (F64(width), F64(height))
 }
 
 fn target_of(event: PointerEvent) -> Target? {

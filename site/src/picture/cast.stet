@@ -1,10 +1,11 @@
-// What each helper looks like, and where they hold the rope.
+// What each helper and rival looks like, and where the helpers hold the rope.
 import browser
 import ./animals { draw_cat, draw_dog, draw_donkey, draw_goat, draw_hen, draw_mouse, draw_pig }
 import ./geometry { Point }
 import ./pen { Pen }
 import ./people { Hair, Outfit, Pose, draw_person, hands }
 import ../rules/family { Helper }
+import ../rules/lineup { Grower }
 
 // The size scales the drawing. The room is how much of the line they take up, in centimeters.
 pub data Build { size: F64 = 1.0, room: F64 = 64.0, hold: Point = hands }
@@ -50,6 +51,22 @@ fn outfit_of(helper: Helper, position: Int) -> Outfit {
     :great_granny => dress(:bun, "#eeeaf0", "#6b5a8e", "#33293f")
     else => cousin_outfit(position)
   }
+}
+
+pub fn draw_grower(pen: Pen, grower: Grower, pose: Pose) {
+  outfit = match grower {
+    :player => outfit_of(:grandpa, 0)
+    :rival(:ivan) => Outfit { hair: :cap, accent: "#4a4448", coat: "#2f7f9e", below: "#5b4636" }
+    :rival(:vera) => dress(:headscarf, "#2c6b58", "#f08f9a", "#6b5a8e")
+    :rival(:colonel) => Outfit {
+      hair: :mustache,
+      accent: "#eeeaf0",
+      coat: "#5f6b35",
+      below: "#a3282a",
+    }
+  }
+
+  draw_person(pen, outfit, pose)
 }
 
 fn dress(hair: Hair, accent: Str, coat: Str, skirt: Str) -> Outfit {

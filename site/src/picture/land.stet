@@ -45,7 +45,7 @@ fn draw_tree(pen: Pen) {
   oval(pen, "#92bd88", -8.0, -96.0, 18.0, 28.0)
 }
 
-fn draw_fence(pen: Pen, frame: Frame, scale: F64) {
+pub fn draw_fence(pen: Pen, frame: Frame, scale: F64) {
   line(
     pen,
     "#cdbb94",

@@ -1,0 +1,82 @@
+import json
+import test_tabs { BrowserTab, css, wait }
+import ./bulb { angle_of }
+import ../helpers { Plot, idle_until, open_game, pulled_up }
+import ../rules/game { Game }
+
+test "any four turnips are drawn at one scale, each within its quarter" (
+  sizes: [u16; 4],
+  lump: u8,
+) {
+  (width, height) = each((364.0, 140.0), (614.0, 112.0), (910.0, 272.0))
+  gardens = sizes.map(size => {
+    plot = Plot { day: 42, flesh: 1800 + Int(size) * 3 / 4, swollen: [Int(lump) % 16] }
+    json.decode<Game>(plot.json()).garden()
+  })
+
+  spots = spots_in(width, height, gardens)
+  zoom = spots[0].scale * spots[0].bulb.radii[0] / F64(gardens[0].patches[0].flesh)
+  for at, spot in spots {
+    for place, patch in gardens[at].patches {
+      expect (spot.scale * spot.bulb.radii[place] - zoom * F64(patch.flesh)).abs() < 0.001
+    }
+
+    for degree in 0..360 {
+      edge = spot.bulb.edge(tau * F64(degree) / 360.0)
+      (x, y) = (spot.middle.x + edge.x * spot.scale, spot.middle.y + edge.y * spot.scale)
+      expect F64(at) < x / width * 4.0 < F64(at + 1) and 0.0 < y < height
+    }
+  }
+}
+
+fn color_at(tab: BrowserTab, spot: Spot, point: Point) -> (Int, Int, Int) {
+  (x, y) = (spot.middle.x + point.x * spot.scale, spot.middle.y + point.y * spot.scale)
+  color = tab.color_at(css("#row"), x, y)
+  (color.r, color.g, color.b)
+}
+
+// Expects these turnips on the canvas, with their own outlines and cracks, and returns their spots.
+fn expect_drawn(tab: BrowserTab, lineup: Lineup) -> List<Spot> {
+  wait(1s)
+  box = tab.bounding_box(css("#row"))
+  spots = spots_in(box.width, box.height, lineup.entries.map(entry => entry.garden))
+  for at, spot in spots {
+    for place, patch in lineup.entries[at].garden.patches {
+      in_gash = spot.bulb.edge(angle_of(place), outside: -spot.bulb.radius * 0.06)
+      expect (color_at(tab, spot, in_gash) == (0x4a, 0x24, 0x18)) == patch.is_cracked
+    }
+
+    // The flesh is pale just inside each hip, and what's behind it isn't.
+    for hip in [4, 7] {
+      for side in [-1.0, 1.0] {
+        point = spot.bulb.edge(angle_of(hip), outside: side * 3.0 / spot.scale)
+        expect (color_at(tab, spot, point).0 > 200) == (side < 0.0)
+      }
+    }
+  }
+
+  spots
+}
+
+test "the picture has each turnip's outline and cracks, and follows the game" with test_tabs {
+  set_time_limit(120s)
+  tab = open_game(idle_until(15))
+  tab.click("Over the fence")
+  for day in [15, 29, 40] {
+    tab.store(:local, "turnip", json.encode(idle_until(day)))
+    _ = expect_drawn(tab, idle_until(day).over_the_fence())
+  }
+
+  tab.resize(900, 700)
+  _ = expect_drawn(tab, idle_until(40).over_the_fence())
+}
+
+test "at the show, Ivan's turnip is drawn larger than Vera's" with test_tabs {
+  game = pulled_up(idle_until(43))
+  tab = open_game(game)
+  tab.click("See the show")
+  radii =
+    expect_drawn(tab, game.show() else panic("it's out")).map(spot => spot.scale * spot.bulb.radius)
+
+  expect radii[1] > radii[2]
+}
