@@ -339,7 +339,8 @@ body { background: var(--paper) }
   .lineup footer { grid-area: 1 / 2; padding: 0 }
   .lineup canvas { height: clamp(5rem, 100dvh - 13rem, 26vw) }
   .lineup h2 { font-size: 1.1rem; line-height: 1.1 }
-  .entries dl { display: grid; grid-template: auto auto / 1fr 1fr; column-gap: 0.5em }
+  .entries dl { display: grid; grid-template-columns: auto auto; justify-content: space-between }
+  .entries dl div { justify-content: start; gap: 0.25em }
   .entries p, .award { margin-top: 0.2em }
 }
 

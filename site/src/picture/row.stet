@@ -1,12 +1,13 @@
 // The four turnips in a row, at one scale. Each shares a quarter of the width with its grower.
 import browser
-import math { tau }
+import math { pi, tau }
 import ./bulb { Bulb }
 import ./camera { Frame }
 import ./cast { draw_grower }
 import ./foliage { draw_leaf }
 import ./geometry { Point, blend, ramp }
 import ./land { draw_fence, soil_color }
+import ./marquee { draw_bench, draw_marquee, draw_rosette, draw_straw }
 import ./pen { Pen, line, place_at, shape }
 import ./people { Pose }
 import ./turnip { draw_turnip }
@@ -18,17 +19,18 @@ import ../rules/lineup { Lineup }
 pub data Spot { bulb: Bulb, middle: Point, scale: F64 }
 
 // These are shares of a quarter's width. The turnip is left of center, to make room for its grower.
-const turnip_across = 0.4
-const turnip_reach = 0.37
-const grower_across = 0.87
+const turnip_across = 0.38
+const turnip_reach = 0.36
+const grower_across = 0.85
 
 // These are shares of the height.
 const soil_down = 0.58
-const turnip_rise = 0.36
+const bench_down = 0.82
+const turnip_rise = 0.34
 
 // The stage backs away as a turnip grows, so that a bulb's size isn't in proportion to its flesh.
 // This undoes that, and then shrinks all four alike until each fits its quarter.
-pub fn spots_in(width: F64, height: F64, gardens: [Garden]) -> List<Spot> {
+pub fn spots_in(width: F64, height: F64, gardens: [Garden], is_on_bench: Bool) -> List<Spot> {
   quarter = width / F64(growers)
   fleshes = gardens.map(garden => garden.patches.map(patch => F64(patch.flesh)))
   var zoom = F64.max_value(), largest = 0.0
@@ -44,11 +46,14 @@ pub fn spots_in(width: F64, height: F64, gardens: [Garden]) -> List<Spot> {
   zoom *= blend(0.6, 1.0, ramp(largest, 1500.0, 6000.0))
   List.filled_by(fleshes.size, at => {
     bulb = Bulb(fleshes[at])
-    Spot {
-      bulb,
-      middle: Point { x: quarter * (F64(at) + turnip_across), y: height * soil_down },
-      scale: zoom * mean_of(fleshes[at]) / bulb.radius,
+    scale = zoom * mean_of(fleshes[at]) / bulb.radius
+    y = if is_on_bench {
+      height * bench_down - scale * (outline_of(bulb).map(point => point.y).max() else 0.0)
+    } else {
+      height * soil_down
     }
+
+    Spot { bulb, middle: Point { x: quarter * (F64(at) + turnip_across), y }, scale }
   })
 }
 
@@ -61,45 +66,81 @@ fn outline_of(bulb: Bulb) -> List<Point> {
 pub fn draw_row(pen: Pen, width: F64, height: F64, lineup: Lineup) {
   pen.line_cap = :round
   pen.line_join = :round
-  quarter = width / F64(growers)
-  ground = height * soil_down
 
-  // A grower is about 165 high and 70 wide.
-  folk_scale = min(height / 330.0, quarter / 250.0)
-  draw_allotments(pen, width, height, folk_scale)
-  for at, entry in lineup.entries {
-    place_at(pen, quarter * (F64(at) + grower_across), ground, folk_scale, 0.0, () => {
-      draw_grower(pen, entry.grower, Pose {})
+  // All but the turnips are drawn to the scale of the growers, who are about 165 high and 70 wide.
+  folk_scale = min(height / 310.0, width / 1050.0)
+  room = Frame { left: 0.0, top: 0.0, right: width / folk_scale, bottom: height / folk_scale }
+  is_show = lineup.phase == :judged
+  place_at(pen, 0.0, 0.0, folk_scale, 0.0, () => {
+    if is_show { draw_tent(pen, room, lineup) } else { draw_allotments(pen, room, lineup) }
+  })
+
+  gardens = lineup.entries.map(entry => entry.garden)
+  for at, spot in spots_in(width, height, gardens, is_show) {
+    place_at(pen, spot.middle.x, spot.middle.y, spot.scale, 0.0, () => {
+      draw_exhibit(pen, spot.bulb, gardens[at], is_show)
     })
-
-    if lineup.phase == :screened and entry.grower != :player {
-      place_at(pen, quarter * F64(at), ground, folk_scale, 0.0, () => {
-        draw_screen(pen, quarter / folk_scale)
-      })
-    }
   }
 
-  // The turnips come last, so that nothing hides an outline or a crack.
-  spots = spots_in(width, height, lineup.entries.map(entry => entry.garden))
-  for at, spot in spots {
-    place_at(pen, spot.middle.x, spot.middle.y, spot.scale, 0.0, () => {
-      draw_tuft(pen, spot.bulb)
-      garden = lineup.entries[at].garden
-      draw_turnip(pen, spot.bulb, garden, if garden.cracks() > 0 { :uneasy } else { :content }, 0.0)
+  if is_show {
+    place_at(pen, 0.0, 0.0, folk_scale, 0.0, () => draw_prizes(pen, room, lineup))
+  }
+}
+
+// A point that's this share of the way across a grower's quarter.
+fn across(room: Frame, at: Int, share: F64) -> F64 {
+  room.width() * (F64(at) + share) / F64(growers)
+}
+
+fn draw_allotments(pen: Pen, room: Frame, lineup: Lineup) {
+  shape(pen, "#bfe0ea", "M0 0 H{room.right} V{room.bottom} H0z")
+  place_at(pen, 0.0, room.bottom * soil_down, 1.0, 0.0, () => {
+    shape(pen, "#97bf7c", "M0 -45 H{room.right} V1 H0z")
+    draw_fence(pen, room, 1.0)
+    shape(pen, soil_color(0.5), "M0 0 H{room.right} V{room.bottom} H0z")
+    line(pen, "#5c9a43", 6.0, "M0 0 H{room.right}")
+    for at, entry in lineup.entries {
+      place_at(pen, across(room, at, grower_across), 0.0, 1.0, 0.0, () => {
+        draw_grower(pen, entry.grower, Pose {})
+      })
+
+      if lineup.phase == :screened and entry.grower != :player {
+        place_at(pen, across(room, at, 0.0), 0.0, 1.0, 0.0, () => {
+          draw_screen(pen, across(room, 0, 1.0))
+        })
+      }
+    }
+  })
+}
+
+fn draw_tent(pen: Pen, room: Frame, lineup: Lineup) {
+  draw_marquee(pen, room.right, room.bottom, growers)
+  for at, entry in lineup.entries {
+    cheer = if lineup.winners().has(entry.grower) { 1.0 } else { 0.0 }
+    place_at(pen, across(room, at, grower_across), room.bottom * bench_down, 1.0, 0.0, () => {
+      draw_grower(pen, entry.grower, Pose { cheer })
     })
   }
 }
 
-fn draw_allotments(pen: Pen, width: F64, height: F64, folk_scale: F64) {
-  ground = height * soil_down
-  shape(pen, "#bfe0ea", "M0 0 H{width} V{height} H0z")
-  shape(pen, "#97bf7c", "M0 {ground - 45.0 * folk_scale} H{width} V{height} H0z")
-  place_at(pen, 0.0, ground, 1.0, 0.0, () => {
-    draw_fence(pen, Frame { left: 0.0, top: -ground, right: width, bottom: 0.0 }, folk_scale)
+// The bench hides the roots, and the rosettes hang from it, clear of the turnips.
+fn draw_prizes(pen: Pen, room: Frame, lineup: Lineup) {
+  place_at(pen, 0.0, room.bottom * bench_down, 1.0, 0.0, () => {
+    draw_bench(pen, room.right, room.bottom)
+    for at in 0..growers {
+      standing = lineup.standing(at) else continue
+      place_at(pen, across(room, at, 0.65), 8.0, 0.9, -0.1, () => draw_rosette(pen, standing))
+    }
   })
+}
 
-  shape(pen, soil_color(0.5), "M0 {ground} H{width} V{height} H0z")
-  line(pen, "#5c9a43", 6.0 * folk_scale, "M0 {ground} H{width}")
+fn draw_exhibit(pen: Pen, bulb: Bulb, garden: Garden, is_show: Bool) {
+  if is_show {
+    place_at(pen, 0.0, bulb.edge(pi).y, 1.0, 0.0, () => draw_straw(pen, bulb.radius))
+  }
+
+  draw_tuft(pen, bulb)
+  draw_turnip(pen, bulb, garden, if garden.cracks() > 0 { :uneasy } else { :content }, 0.0)
 }
 
 // A striped windbreak, which a grower can just peer over.

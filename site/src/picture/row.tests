@@ -14,7 +14,7 @@ test "any four turnips are drawn at one scale, each within its quarter" (
     json.decode<Game>(plot.json()).garden()
   })
 
-  spots = spots_in(width, height, gardens)
+  spots = spots_in(width, height, gardens, each(false, true))
   zoom = spots[0].scale * spots[0].bulb.radii[0] / F64(gardens[0].patches[0].flesh)
   for at, spot in spots {
     for place, patch in gardens[at].patches {
@@ -39,18 +39,20 @@ fn color_at(tab: BrowserTab, spot: Spot, point: Point) -> (Int, Int, Int) {
 fn expect_drawn(tab: BrowserTab, lineup: Lineup) -> List<Spot> {
   wait(1s)
   box = tab.bounding_box(css("#row"))
-  spots = spots_in(box.width, box.height, lineup.entries.map(entry => entry.garden))
+  gardens = lineup.entries.map(entry => entry.garden)
+  spots = spots_in(box.width, box.height, gardens, lineup.phase == :judged)
   for at, spot in spots {
     for place, patch in lineup.entries[at].garden.patches {
       in_gash = spot.bulb.edge(angle_of(place), outside: -spot.bulb.radius * 0.06)
       expect (color_at(tab, spot, in_gash) == (0x4a, 0x24, 0x18)) == patch.is_cracked
     }
 
-    // The flesh is pale just inside each hip, and what's behind it isn't.
+    // The flesh is creamy just inside each hip, and the soil, the straw and the tent aren't.
     for hip in [4, 7] {
       for side in [-1.0, 1.0] {
         point = spot.bulb.edge(angle_of(hip), outside: side * 3.0 / spot.scale)
-        expect (color_at(tab, spot, point).0 > 200) == (side < 0.0)
+        (red, _, blue) = color_at(tab, spot, point)
+        expect (red > 215 and blue > 150) == (side < 0.0)
       }
     }
   }
@@ -79,4 +81,15 @@ test "at the show, Ivan's turnip is drawn larger than Vera's" with test_tabs {
     expect_drawn(tab, game.show() else panic("it's out")).map(spot => spot.scale * spot.bulb.radius)
 
   expect radii[1] > radii[2]
+}
+
+test "at the show, each grower's rosette has the color of their prize" with test_tabs {
+  tab = open_game(pulled_up(idle_until(43)))
+  tab.click("See the show")
+  wait(1s)
+  box = tab.bounding_box(css("#row"))
+  for at, hex in [0x8a7f78, 0xc9861a, 0x2f6fae, 0xc8302a] {
+    color = tab.color_at(css("#row"), box.width * (F64(at) + 0.65) / 4.0 + 12.0, box.height * 0.84)
+    expect (color.r << 16) | (color.g << 8) | color.b == hex
+  }
 }
