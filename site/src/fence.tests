@@ -86,6 +86,7 @@ test "from day 37 until the last heave is over, the rivals are seen as on day 36
 test "after an early harvest the rivals are seen as on that day, until the turnip is out" {
   tab = open_game(idle_until(29))
   tab.click("Harvest early")
+  expect tab.has_text(css("dialog"), "Your rivals' turnips will grow for all 42 days.")
   tab.click("Fetch the rope")
   expect look(tab) == day_29
   call_helpers(tab, 1)
@@ -136,4 +137,10 @@ test "on a phone, upright or sideways, all of the dialog can be read without scr
     expect tab.bounding_boxes(css(".entries :is(dt, dd)")).all(text => text.height >= 14.0)
     expect tab.bounding_box(css("#row")).height >= 100.0
   }
+}
+
+test "the help explains the show" {
+  tab = open_game(idle_until(1))
+  tab.click("How to play")
+  expect tab.is_visible("A score is the kilos, less 5% of them for each crack.")
 }

@@ -35,6 +35,22 @@ pub view Help(on.close) {
       </dd>
       <dt>"Sister"</dt>
       <dd>"She ripens on each day that she isn't thirsty. Her pods improve next year's seed."</dd>
+      <dt>"Rivals"</dt>
+      <dd>
+        "Ivan, Vera and the Colonel grow turnips by your rules, with your weather and leaves, "
+        "and their seed gets better each year, up to grade 9. "
+        "Look over the fence to see how they're doing, and learn from yesterday's chores. "
+        "From day 37 they hide behind screens, and they grow for all 42 days even if you don't."
+      </dd>
+      <dt>"Show"</dt>
+      <dd>
+        "Once your turnip is out, all four are judged. "
+        <strong>"A score is the kilos, less 5% of them for each crack."</strong>
+        " Places go by score, and then by fewer cracks, and turnips still level share a place. "
+        "The top three win First, Second and Third prize, but a winner is County champion "
+        "from a score of 1,000, and The stuff of legend from 1,800. "
+        "Fourth is Highly commended from 150."
+      </dd>
     </dl>
     <shortcuts.Sheet commands={commands}/>
     <footer><button class="primary" on.click={on.close()}>"Back to the garden"</button></footer>

@@ -10,6 +10,7 @@ import ./rules/game { Game }
 import ./rules/outline { Place }
 import ./rules/reading { most_strained, places_that_are, readings_of }
 import ./rules/sister { Virtue }
+import ./rules/weather { summer_days }
 import ./sound
 
 const time_to_notice = 800ms
@@ -149,7 +150,8 @@ pub action harvest_early() {
   skip if running
 
   year = @game.year()
-  detail = "It won't grow any more, and there's no putting it back."
+  detail = "It won't grow any more, and there's no putting it back. "
+    + "Your rivals' turnips will grow for all {summer_days} days."
   is_sure = await dialog.confirm(
     "Pull it up before the summer's over?",
     detail: detail,

@@ -1,5 +1,5 @@
-import test_tabs { wait }
-import ./helpers { Plot, open_plot, text_of }
+import test_tabs { css, wait }
+import ./helpers { Plot, follow_list, idle_until, open_game, open_plot, plain_summer, text_of }
 
 with test_tabs, Speaker = Ear {}
 
@@ -35,4 +35,25 @@ test "a night sounds the same with any number of cracks, and is silent with the 
     expect text_of(tab, ".cracks") == "{cracks}"
     expect if is_sound_on { heard()[earlier..] == night } else { heard().is_empty() }
   }
+}
+
+test "a rival's crack brings no warning or sound" {
+  // Ivan's first crack opens tonight, and the player's turnip is in no danger.
+  day = List
+      .filled_by(35, at => at + 1)
+      .first_where(day => idle_until(day + 1).over_the_fence().entries[1].card.cracks > 0)
+    else panic("Ivan's turnip cracks")
+  var game = plain_summer()
+  for _ in 1..day {
+    for _ in 0..2 { follow_list(:vera, edit game) }
+    game.pass_day()
+  }
+
+  tab = open_game(game)
+  expect tab.count(css(".alarming")) == 0
+  tab.click("Next day")
+  wait(2s)
+  expect heard() == [:day] and not tab.has_text(css(".speech"), "Crack!")
+  tab.click("Over the fence")
+  expect tab.texts(css(".entries li:nth-child(2) dd"))[2] != "0"
 }
