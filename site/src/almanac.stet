@@ -18,12 +18,12 @@ data Entry {
 Entry is fields.Fields
 
 const columns = [
-  data_table.column("year", "Year", numeric: true),
-  data_table.column("kilos", "Kilos", numeric: true),
-  data_table.column("cracks", "Cracks", numeric: true),
-  data_table.column("helpers", "Helpers", numeric: true),
-  data_table.column("score", "Score", numeric: true),
-  data_table.column("rank", "Place", numeric: true),
+  data_table.column("year", "Year", width: 62, numeric: true),
+  data_table.column("kilos", "Kilos", width: 72, numeric: true),
+  data_table.column("cracks", "Cracks", width: 84, numeric: true),
+  data_table.column("helpers", "Helpers", width: 90, numeric: true),
+  data_table.column("score", "Score", width: 78, numeric: true),
+  data_table.column("rank", "Place", width: 76, numeric: true),
   data_table.column("prize", "Prize", sortable: false, width: 190),
 ]
 

@@ -1,7 +1,9 @@
 import json
 import test_tabs { css, open_tab, wait }
 import ./rules/game { Game }
-import ./helpers { Plot, call_helpers, idle_until, open_plot, open_save, pulled_up, text_of }
+import ./helpers {
+  Plot, call_helpers, expect_in_plain_view, idle_until, open_plot, open_save, pulled_up, text_of,
+}
 
 with test_tabs
 
@@ -63,4 +65,13 @@ test "an old save whose turnip is already out is judged against rivals" {
   tab = open_save(old_save(pulled_up(idle_until(43, years: old_years))))
   tab.click("Almanac")
   expect text_of(tab, "tbody td") == "{old_rows} | 4 | 212 | 6 | 7 | 148 | 4 | Thanks for coming"
+}
+
+test "every column fits the almanac, as far as the prize" {
+  (width, height) = each((1280, 800), (390, 760))
+  tab = open_save(json.encode(pulled_up(idle_until(43, years: [(1800, 12, 18)]))))
+  tab.resize(width, height)
+  tab.click("Almanac")
+  expect_in_plain_view(tab, css("td", text: "The stuff of legend"), width, height)
+  expect not tab.overflows_horizontally(css("dialog, dialog div, th, td"))
 }
