@@ -8,6 +8,7 @@ import ./panel/harvest { HarvestPanel }
 import ./panel/summer { SummerPanel }
 import ./play
 import ./rules/game { Game }
+import ./rules/rival { Rival }
 import ./rules/weather { summer_days }
 import ./sound
 import ./speech { Speech }
@@ -17,6 +18,9 @@ with sound.Speaker = sound.WebAudio {}
 
 // No button or key can pass a day without going through the pause for a warning.
 claim never uses Game.pass_day except [play.pass_day]
+
+// The page only learns of the rivals through these, which keep their future back.
+claim never uses Rival.grow except [Game.over_the_fence, Game.show]
 
 view Page() {
   live day = if play.game.is_growing() {

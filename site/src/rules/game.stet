@@ -3,7 +3,7 @@ import json { Json }
 import ./chore { Chore, chores_a_day }
 import ./garden { Garden }
 import ./judging { Card, Standing }
-import ./lineup { Entry, Lineup }
+import ./lineup { Entry, Lineup, Phase }
 import ./outline { Place }
 import ./prize { Prize, prize_by_weight }
 import ./rival { rival_seed }
@@ -45,6 +45,8 @@ pub type Game {
   claim every method except [sow] {
     @morning.weather == old @morning.weather and @earlier_years == old @earlier_years
   }
+  // A rival's summer follows from their seedling, and nothing that the player does changes that.
+  claim every method except [sow] { @rivals_seedling() == old @rivals_seedling() }
 
 pub Game is Json
 
@@ -57,7 +59,7 @@ pub fn Game.year(self) -> Int { @earlier_years.size + 1 }
 // The garden as the player sees it, with today's chores done.
 pub fn Game.garden(self) -> Garden {
   claim result.patches == @morning.patches and result.day == @morning.day
-  claim result.weather == @morning.weather
+  claim result.weather == @morning.weather and result.vigors() == @morning.vigors()
   claim if @chores.is_empty() { result == @morning }
 
   var garden = copy @morning
@@ -155,7 +157,12 @@ pub fn Game.call_helper(edit self) {
 }
 
 // What each rival began this summer with.
-fn Game.rivals_seedling(self) -> Garden { @morning.resown(rival_seed(@earlier_years.size)) }
+fn Game.rivals_seedling(self) -> Garden {
+  spec grade = min(@earlier_years.size, 9)
+  claim result == @morning.resown(Seed { vigor: grade, suppleness: grade })
+
+  @morning.resown(rival_seed(@earlier_years.size))
+}
 
 fn Game.entry(self) -> Entry {
   card = Card { kilos: @rope?.weight else @morning.kilos(), cracks: @morning.cracks() }
@@ -163,10 +170,27 @@ fn Game.entry(self) -> Entry {
 }
 
 // All that may be seen of the rivals until the turnip is out.
-pub fn Game.over_the_fence(self) -> Lineup { Lineup(@entry(), @rivals_seedling(), false) }
+pub fn Game.over_the_fence(self) -> Lineup {
+  claim never panics
+  claim result.phase == if @morning.day + 1 >= 37 { Phase.screened } else { Phase.open }
+  claim result.has_rivals_after(@rivals_seedling(), min(@morning.day, 35))
+
+  // Nobody is seen in the future.
+  claim every entry in result.entries { entry.garden.day <= @morning.day }
+
+  Lineup(@entry(), @rivals_seedling(), false)
+}
 
 // The village show, once the turnip is out.
 pub fn Game.show(self) -> Lineup? {
+  claim never panics
+  claim (result is not none) == (@rope is some(pulled) and pulled.is_out())
+  claim if result is some(show) and @rope is some(pulled) {
+    show.phase == :judged
+      and show.has_rivals_after(@rivals_seedling(), summer_days)
+      and show.entries[0].card == Card { kilos: pulled.weight, cracks: @morning.cracks() }
+  }
+
   rope = try @rope
   if not rope.is_out() { return none }
   Lineup(@entry(), @rivals_seedling(), true)
@@ -179,6 +203,10 @@ pub fn Game.harvest(self) -> Harvest? {
     record.kilos == pulled.weight
       and record.helpers == pulled.helpers
       and record.cracks == @morning.patches.count(patch => patch.is_cracked)
+  }
+
+  claim if result is some(record) {
+    record.standing is not none and @show() is some(show) and record.standing == show.standing(0)
   }
 
   rope = try @rope

@@ -53,8 +53,13 @@ pub fn Garden.new(seed: Seed, luck: u32) -> Garden {
 
 // The first morning of this same summer, if this seed had been sown.
 pub fn Garden.resown(self, seed: Seed) -> Garden {
-  seedling(seed, @weather, @leaves.map(leaf => leaf.vigor))
+  claim result.day == 0 and result.seed == seed and result.weather == @weather
+  claim result.vigors() == @vigors()
+
+  seedling(seed, @weather, @vigors())
 }
+
+pub fn Garden.vigors(self) -> List<LeafVigor> { @leaves.map(leaf => leaf.vigor) }
 
 fn seedling(seed: Seed, weather: List<Sky>, vigors: List<LeafVigor>) -> Garden {
   proved require weather.size == summer_days and vigors.size == patch_count
@@ -146,7 +151,7 @@ spec fn Garden.outlook(self) -> (Int, Int, Shelter, Shelter, List<Leaf>) {
 pub fn Garden.apply(edit self, chore: Chore) {
   // No chore touches the turnip itself, so none can crack it before the gauge has been seen.
   claim @patches == old @patches and @day == old @day
-  claim @weather == old @weather and @seed == old @seed
+  claim @weather == old @weather and @seed == old @seed and @vigors() == old @vigors()
 
   // A chore has a use exactly when the day would go differently for it.
   claim old @has_use_for(chore) == (@outlook() != old @outlook())
@@ -189,6 +194,7 @@ pub fn Garden.after_day(self) -> Garden {
   proved require not @is_over()
   claim never panics
   claim result.day == @day + 1 and result.seed == @seed and result.weather == @weather
+  claim result.vigors() == @vigors()
 
   // A crack opens where the flesh has outgrown the skin by more than it can stretch, and only
   // there.

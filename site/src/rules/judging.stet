@@ -30,9 +30,31 @@ pub Standing is Json
 // Only a turnip that beats this one pushes it down, so those that are level share the better rank.
 pub fn standing_of(cards: [Card], at: Int) -> Standing {
   proved require cards.size == growers and 0 <= at < growers
+  claim never panics
+  claim result.score == cards[at].score()
+
+  // It comes straight after those that score more, or as much with fewer cracks.
+  claim result.rank
+    == 1 + cards.count(
+      other => (other.score(), -Int(other.cracks)) > (cards[at].score(), -Int(cards[at].cracks))
+    )
 
   card = cards[at]
   Standing { score: card.score(), rank: 1 + cards.count(other => other.beats(card)) }
+}
+
+pub proof fn judging_is_fair(cards: [Card], one: Int, other: Int) {
+  require cards.size == growers and 0 <= one < growers and 0 <= other < growers
+
+  spec (first, second) = (standing_of(cards, one), standing_of(cards, other))
+
+  // No turnip is placed below one with a lower score, or level with it.
+  claim if first.score > second.score { first.rank < second.rank }
+  claim (first.rank == second.rank)
+    == (first.score == second.score and cards[one].cracks == cards[other].cracks)
+
+  // Somebody wins.
+  claim any at in 0..growers { standing_of(cards, at).rank == 1 }
 }
 
 pub fn Standing.prize(self) -> Prize {

@@ -26,6 +26,19 @@ pub type Phase = open | screened | judged
 pub type Lineup { pub readonly phase: Phase, pub readonly entries: List<Entry> }
   claim @entries.size == growers
 
+// Whether each rival is here with just what they'd grown from this seedling after these days.
+pub spec fn Lineup.has_rivals_after(self, seedling: Garden, days: Day) -> Bool {
+  seedling.day == 0 and every at, rival in Rival.all {
+    entry = @entries[at + 1]
+    grown = rival.grow(seedling, days)
+    entry.grower == :rival(rival)
+      and entry.garden == grown.garden
+      and entry.last_chores == grown.diary.last()
+      and entry.card.kilos == grown.garden.kilos()
+      and entry.card.cracks == grown.garden.cracks()
+  }
+}
+
 // The rivals all begin from the seedling.
 pub fn Lineup.new(mine: Entry, seedling: Garden, is_out: Bool) -> Lineup {
   proved require seedling.day == 0
@@ -53,6 +66,8 @@ fn entry_of(rival: Rival, seedling: Garden, days: Day) -> Entry {
 // Nobody has a standing while the screens are up.
 pub fn Lineup.standing(self, at: Int) -> Standing? {
   require 0 <= at < growers
+  claim (result is none) == (@phase == :screened)
+  claim result is none or result == standing_of(@entries.map(entry => entry.card), at)
 
   if @phase == :screened { return none }
   standing_of(@entries.map(entry => entry.card), at)
@@ -60,6 +75,13 @@ pub fn Lineup.standing(self, at: Int) -> Standing? {
 
 // How far the player's score is above the best rival's, which is negative if it's below.
 pub fn Lineup.lead(self) -> Int? {
+  spec mine = @entries[0].card.score()
+  claim (result is none) == (@phase == :screened)
+  claim if result is some(lead) {
+    (every rival in @entries[1..] { lead <= mine - rival.card.score() })
+      and (any rival in @entries[1..] { lead == mine - rival.card.score() })
+  }
+
   if @phase == :screened { return none }
   scores = @entries.map(entry => Int(entry.card.score()))
   scores[0] - max(scores[1], max(scores[2], scores[3]))
