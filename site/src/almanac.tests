@@ -55,6 +55,9 @@ test "an old save's years keep their prizes by weight, and its current year is j
   tab.click("Fetch the rope")
   call_helpers(tab, 7)
   expect text_of(tab, ".placing") == "Place 4, with a score of 148. The Colonel won."
+  tab.click("See the show")
+  expect text_of(tab, ".entries dl div:last-child dd") == "148 | 464 | 559 | 1,023"
+  tab.click("Back to the garden")
   tab.click(css(".next-seed button:first-of-type"))
   tab.reload()
   tab.click("Almanac")
