@@ -60,13 +60,15 @@ pub fn Plot.json(self) -> Text {
 
 // The first morning of a summer that has the same week six times over, and leaves that get greedier
 // from left to right. The rivals' figures in it are known.
-pub fn plain_summer(years: List<(Int, Int, Int)> = []) -> Game {
+pub fn plain_summer(years: List<(Int, Int, Int)> = [], suppleness: Int = 0) -> Game {
   week = ["morning_sun", "cloudy", "shower", "evening_sun", "scorcher", "scorcher", "downpour"]
   plot = Plot {
     day: 0,
+    suppleness,
     skies: List.filled_by(42, day => week[day % 7]),
     flesh: 1500,
     lag: 0,
+    stretches: List.filled_by(12, place => (place, 1000 + 60 * suppleness)),
     leaves: List.filled_by(12, place => (place, 40)),
     leaf_vigors: List.filled_by(12, place => 80 + 5 * place),
     years,
@@ -79,6 +81,17 @@ pub fn plain_summer(years: List<(Int, Int, Int)> = []) -> Game {
 pub fn idle_until(day: Int, years: List<(Int, Int, Int)> = []) -> Game {
   var game = plain_summer(years: years)
   for _ in 1..day { game.pass_day() }
+  game
+}
+
+// The plain summer on the morning of this day, if each chore so far has been Vera's.
+pub fn like_vera_until(day: Int) -> Game {
+  var game = plain_summer()
+  for _ in 1..day {
+    for _ in 0..2 { follow_list(:vera, edit game) }
+    game.pass_day()
+  }
+
   game
 }
 
