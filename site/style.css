@@ -166,6 +166,7 @@ body { background: var(--paper) }
 .pace { display: flex; gap: 0.5rem }
 .big { flex: 1; min-height: 3rem; font-size: 1.05rem; font-weight: 600 }
 .big.alarming { background: #b81d18 }
+.big.grandma { flex: none; font-size: 0.95rem }
 
 /* Chores. */
 .chores-left { flex: 1 }

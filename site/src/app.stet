@@ -17,7 +17,7 @@ import ./stage { Stage }
 with sound.Speaker = sound.WebAudio {}
 
 // No button or key can pass a day without going through the pause for a warning.
-claim never uses Game.pass_day except [play.pass_day]
+claim never uses Game.pass_day except [play.pass_time]
 
 // The page only learns of the rivals through these, which keep their future back.
 claim never uses Rival.grow except [Game.over_the_fence, Game.show]

@@ -3,10 +3,11 @@ import widgets/shortcuts { Command }
 import ./play
 import ./rules/chore { Chore }
 
-pub type Shortcut = onward | chore(Chore) | thin | undo
+pub type Shortcut = onward | grandma | chore(Chore) | thin | undo
 
 pub const commands: List<Command<Shortcut>> = [
   Command { id: :onward, label: "Next day, or next helper", keys: "n" },
+  Command { id: :grandma, label: "Ask Grandma", keys: "g" },
   Command { id: :chore(:water_sister), label: "Water sister", keys: "q" },
   Command { id: :chore(:water), label: "Water turnip", keys: "w" },
   Command { id: :chore(:shade(:left)), label: "Shade left", keys: "a" },
@@ -25,6 +26,7 @@ pub fn press(event: KeyEvent) {
   shortcut = @listener.press(event, commands) else return
   match shortcut {
     :onward => go_onward()
+    :grandma => play.ask_grandma(:key)
     :chore(chore) => play.do_chore(chore, :key)
     :thin => play.do_chore(:thin(play.focus), :key)
     :undo => play.undo_chore(:key)

@@ -7,6 +7,7 @@ import ./picture/tug { heave_time }
 import ./press { Press }
 import ./rules/chore { Chore }
 import ./rules/game { Game }
+import ./rules/grandma { mind_garden }
 import ./rules/outline { Place }
 import ./rules/reading { most_strained, places_that_are, readings_of }
 import ./rules/sister { Virtue }
@@ -131,11 +132,25 @@ pub fn undo_chore(press: Press) {
   if not @game.chores.is_empty() { _ = make_move(press, game => game.undo_chore()) }
 }
 
-pub fn pass_day(press: Press) {
+pub fn pass_day(press: Press) { pass_time(:player, press) }
+
+pub fn ask_grandma(press: Press) { pass_time(:grandma, press) }
+
+type Minder = player | grandma
+
+// The cracks that open are the ones in the warning, however many days Grandma passes.
+fn pass_time(minder: Minder, press: Press) {
   if not @can_pass_day { return }
+  first_day = @garden.day
   splits_tonight = copy @splits
-  if not make_move(press, game => game.pass_day()) { return }
+  is_made = make_move(press, game => match minder {
+    :player => game.pass_day()
+    :grandma => mind_garden(edit game)
+  })
+
+  if not is_made { return }
   if press is :click(at) { @morning_click_at = at }
+  if @garden.day == first_day { return }
   sound.play(:day)
   flourish.show_cracks(splits_tonight)
   @fresh_cracks = splits_tonight

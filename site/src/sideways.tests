@@ -8,7 +8,7 @@ const phones = [(640, 320), (667, 331), (844, 340), (932, 370)]
 
 // The camera's tests keep the ring and its tags inside the canvas.
 fn expect_strain_in_view(tab: BrowserTab, width: Int, height: Int) {
-  for part in ["canvas", ".speech", "#onward"] {
+  for part in ["canvas", ".speech", "#onward", ".grandma"] {
     expect_in_plain_view(tab, css(part), width, height)
   }
 }

@@ -35,7 +35,7 @@ view Figures() {
 
 view Pace() {
   <div class="pace">
-    // The button isn't disabled during a warning's pause, since it would lose the focus.
+    // The buttons aren't disabled during a warning's pause, since they would lose the focus.
     <button
       id="onward"
       class="big primary"
@@ -45,6 +45,13 @@ view Pace() {
     >
       if play.splits.is_empty() { "Next day" } else { "Let it split" }
       <Icon name={icons.arrow_right}/>
+    </button>
+    <button
+      class="big grandma"
+      aria-disabled={not play.can_pass_day}
+      on.click={play.ask_grandma(press_of(event))}
+    >
+      "Ask Grandma"
     </button>
   </div>
 }
