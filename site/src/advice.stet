@@ -1,20 +1,39 @@
 // Grandpa's word on the garden. He mentions only the most pressing thing.
 import ./rules/garden { Garden }
+import ./rules/grandma { longest_stay }
 import ./rules/outline { Place, name_of, patch_count }
 import ./rules/reading { places_that_are, readings_of }
 
-pub fn advice_on(garden: Garden, has_time: Bool, fresh_cracks: [Place]) -> Text {
-  news = if fresh_cracks.is_empty() { "" } else { "Crack! There goes {named(fresh_cracks)}. " }
+// The stay is the number of days for which Grandma has just minded the garden.
+pub fn advice_on(garden: Garden, has_time: Bool, fresh_cracks: [Place], stay: Int? = none) -> Text {
+  news = news_of(fresh_cracks, stay)
   if garden.is_over() { return "{news}That's the summer gone. Fetch the rope!" }
   splits = places_that_are(readings_of(garden), :splitting)
-  if splits.is_empty() { return news + hint(garden) }
+  if splits.is_empty() {
+    // With no warning on the ring, nothing else would show why she went home.
+    has_left_early = stay is some(days) and days < longest_stay
+    if has_left_early {
+      return "{news}Watering today would split the skin, so she left it to you."
+    }
+
+    return news + hint(garden)
+  }
+
+  refusal = if stay == 0 { "Watering would split even more. " } else { "" }
   remedy = if has_time {
     "Thin a leaf or put up shade to slow the sugar."
   } else {
     "Undo a chore and try another, or let it go."
   }
 
-  "{news}Careful, {named(splits)} will split tonight! {remedy}"
+  "{news}{refusal}Careful, {named(splits)} will split tonight! {remedy}"
+}
+
+fn news_of(fresh_cracks: [Place], stay: Int?) -> Text {
+  crack = if fresh_cracks.is_empty() { "" } else { "Crack! There goes {named(fresh_cracks)}. " }
+  days = stay else return crack
+  if days == 0 { return "Grandma didn't stay. " }
+  "Grandma minded the garden for {days.with_noun("day", "days")}. {crack}"
 }
 
 fn named(places: [Place]) -> Text {

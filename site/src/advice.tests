@@ -27,3 +27,11 @@ test "each trouble has its hint" {
   expect said(Plot {}).contains("room to spare")
   expect said(Plot { day: 42 }) == "That's the summer gone. Fetch the rope!"
 }
+
+test "if Grandma left early and no patch is in danger, he blames the water and doesn't urge more" {
+  garden = json.decode<Game>(Plot {}.json()).garden()
+  expect advice_on(garden, true, [], stay: 6)
+    == "Grandma minded the garden for 6 days. Watering today would split the skin, so she left it to you."
+  expect advice_on(garden, true, [], stay: 7)
+    == "Grandma minded the garden for 7 days. {said(Plot {})}"
+}

@@ -132,3 +132,80 @@ test "a tab that has fallen behind catches up, and doesn't hand her a garden tha
   tab.click("Ask Grandma")
   expect text_of(tab, ".date, .cracks") == "Day 31 of 42 | 0"
 }
+
+fn said(tab: BrowserTab) -> Text { text_of(tab, ".speech span") }
+
+test "Grandpa's line begins with how long she stayed" {
+  (day, line) = each(
+    (
+      1,
+      "Grandma minded the garden for 7 days. Tight as a drum, but it'll hold tonight. "
+        + "That's how prizes are won.",
+    ),
+    (40, "Grandma minded the garden for 3 days. That's the summer gone. Fetch the rope!"),
+    (42, "Grandma minded the garden for 1 day. That's the summer gone. Fetch the rope!"),
+  )
+
+  tab = open_game(idle_until(day))
+  tab.press("g")
+  expect said(tab) == line
+}
+
+test "he says so until the next move in any tab, or a reload" {
+  tab = open_game(plain_summer())
+  tab.click("Ask Grandma")
+
+  // None of these is a move: a click that comes too soon, an undo of nothing, a pick and a look.
+  tab.click("Shade left")
+  tab.press("u")
+  tab.click(css(".bar:nth-of-type(5)"))
+  for label in ["Harvest early", "Keep growing"] { tab.click(label) }
+  expect said(tab).starts_with("Grandma minded the garden for 7 days. ")
+  match each("chore", "day", "reload", "other tab") {
+    "chore" => for key in ["a", "u"] { tab.press(key) }
+    "day" => tab.press("n")
+    "reload" => tab.reload()
+    else => tab.store(:local, "turnip", Plot {}.json())
+  }
+
+  expect not said(tab).contains("Grandma")
+}
+
+test "when she goes home early, or doesn't stay, Grandpa's line shows why" {
+  (plot, line) = each(
+    (
+      Plot { skies: ["cloudy", "downpour"], stretches: [(1, 520)] },
+      "Grandma minded the garden for 1 day. Careful, the left shoulder will split tonight! "
+        + "Thin a leaf or put up shade to slow the sugar.",
+    ),
+    (
+      Plot { stretches: [(7, 450)] },
+      "Grandma didn't stay. Watering today would split the skin, so she left it to you.",
+    ),
+    (
+      Plot { stretches: [(1, 400), (7, 450)] },
+      "Grandma didn't stay. Watering would split even more. Careful, the left shoulder will "
+        + "split tonight! Thin a leaf or put up shade to slow the sugar.",
+    ),
+  )
+
+  tab = open_plot(plot)
+  wait(2s)
+  tab.press("g")
+  expect said(tab) == line and text_of(tab, ".cracks, .chores-left") == "0 | 2 left today"
+}
+
+test "a crack that she was asked to let open is reported after her stay" {
+  tab = open_plot(Plot { stretches: [(1, 400)] })
+  wait(2s)
+  tab.press("g")
+  expect said(tab)
+    .starts_with("Grandma minded the garden for 7 days. Crack! There goes the left shoulder. ")
+}
+
+test "How to play explains her, and lists her key" {
+  tab = open_plot(Plot {})
+  tab.click("How to play")
+  expect tab.has_text(css(".lessons"), "she minds the garden for up to seven days")
+  expect tab.has_text(css(".shortcuts"), "Ask Grandma")
+}

@@ -35,6 +35,14 @@ pub view Help(on.close) {
       </dd>
       <dt>"Sister"</dt>
       <dd>"She ripens on each day that she isn't thirsty. Her pods improve next year's seed."</dd>
+      <dt>"Grandma"</dt>
+      <dd>
+        "Ask her, and she minds the garden for up to seven days, counting today. "
+        "Each morning, as far as the two chores go, she waters the sister if she's thirsty, "
+        "and then the turnip, once, if Soil water is below 80%. Her days can't be undone. "
+        "She goes home early rather than open a crack that you weren't warned of, "
+        "but she won't save a patch that's shown splitting when you ask."
+      </dd>
       <dt>"Rivals"</dt>
       <dd>
         "Ivan, Vera and the Colonel grow turnips by your rules, with your weather and leaves, "

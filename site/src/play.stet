@@ -54,6 +54,9 @@ pub live focus: Place = @chosen else most_strained(@readings)?.place else 0
 // The cracks that opened last night.
 pub var fresh_cracks: List<Place> = []
 
+// How many days Grandma stayed, if asking her was the last move.
+pub var grandmas_stay: Int? = none
+
 // A warning has to have been on the screen for a moment before the day can pass. Otherwise a
 // hasty press could open a crack that nobody saw coming.
 data Warning { year: Int, day: Int, places: List<Place> }
@@ -103,6 +106,7 @@ fn make_move(press: Press, move: fn(edit Game)) -> Bool {
   shown = copy @game
   var next = copy @game
   move(edit next)
+  @grandmas_stay = none
   @saved.change(newest => {
     is_current = newest == shown
     if is_current { newest = copy next }
@@ -113,6 +117,7 @@ fn make_move(press: Press, move: fn(edit Game)) -> Bool {
 fn forget_the_day() {
   @chosen = none
   @fresh_cracks = []
+  @grandmas_stay = none
 }
 
 pub fn choose(place: Place) { @chosen = place }
@@ -150,7 +155,9 @@ fn pass_time(minder: Minder, press: Press) {
 
   if not is_made { return }
   if press is :click(at) { @morning_click_at = at }
-  if @garden.day == first_day { return }
+  days = @garden.day - first_day
+  if minder == :grandma { @grandmas_stay = days }
+  if days == 0 { return }
   sound.play(:day)
   flourish.show_cracks(splits_tonight)
   @fresh_cracks = splits_tonight

@@ -57,3 +57,14 @@ test "a rival's crack brings no warning or sound" {
   tab.click("Over the fence")
   expect tab.texts(css(".entries li:nth-child(2) dd"))[2] != "0"
 }
+
+test "Grandma's week sounds like one night, and she's silent if she doesn't stay" {
+  tab = open_plot(Plot { stretches: [(1, 400), (7, 450)] })
+  wait(2s)
+  tab.press("g")
+  expect text_of(tab, ".date") == "Day 21 of 42" and heard().is_empty()
+  tab.store(:local, "turnip", Plot { stretches: [(1, 400), (7, 400)] }.json())
+  wait(2s)
+  tab.press("g")
+  expect text_of(tab, ".date, .cracks") == "Day 28 of 42 | 2" and heard() == [:day, :crack]
+}

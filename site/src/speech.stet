@@ -7,7 +7,10 @@ import ./words { capitalized }
 pub view Speech() {
   live said = match play.game.rope {
     some(rope) => on_the_rope(rope, play.call_helper.running)
-    none => ("Grandpa", advice_on(play.garden, play.game.chores_left() > 0, play.fresh_cracks))
+    none => {
+      has_time = play.game.chores_left() > 0
+      ("Grandpa", advice_on(play.garden, has_time, play.fresh_cracks, stay: play.grandmas_stay))
+    }
   }
 
   <p class="speech" class.alarming={not play.splits.is_empty()} role="status">
