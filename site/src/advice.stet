@@ -16,7 +16,7 @@ pub fn advice_on(garden: Garden, has_time: Bool, fresh_cracks: [Place], stay: In
       return "{news}Watering today would split the skin, so she left it to you."
     }
 
-    return news + hint(garden)
+    return news + hint(garden, not fresh_cracks.is_empty())
   }
 
   refusal = if stay == 0 { "Watering would split even more. " } else { "" }
@@ -44,7 +44,7 @@ fn named(places: [Place]) -> Text {
   }
 }
 
-fn hint(garden: Garden) -> Text {
+fn hint(garden: Garden, has_just_cracked: Bool) -> Text {
   sky = garden.sky()
   if garden.day == 0 {
     return "One seed, one summer! Water makes it swell. The ring shows the strain on its skin, so don't let that fill up."
@@ -71,7 +71,7 @@ fn hint(garden: Garden) -> Text {
     return "Tight as a drum, but it'll hold tonight. That's how prizes are won."
   }
 
-  if garden.bed.wetness(sky) < 80 {
+  if garden.bed.wetness(sky) < 80 and not has_just_cracked {
     "The skin has room to spare. More water, more turnip."
   } else {
     "Hush. You can hear it growing."

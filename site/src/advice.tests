@@ -1,5 +1,6 @@
 import json
-import ./helpers { Plot }
+import test_tabs { wait }
+import ./helpers { Plot, open_game, plain_summer, text_of }
 import ./rules/game { Game }
 
 fn said(plot: Plot, has_time: Bool = true) -> Text {
@@ -34,4 +35,26 @@ test "if Grandma left early and no patch is in danger, he blames the water and d
     == "Grandma minded the garden for 6 days. Watering today would split the skin, so she left it to you."
   expect advice_on(garden, true, [], stay: 7)
     == "Grandma minded the garden for 7 days. {said(Plot {})}"
+}
+
+test "he never reports a crack and adds that the skin has room to spare" {
+  garden = json.decode<Game>(Plot { cracked: [1] }.json()).garden()
+  expect advice_on(garden, true, []).contains("room to spare")
+  line = advice_on(garden, true, [1], stay: each(none, 7))
+  expect line.contains("Crack! There goes the left shoulder.")
+    and not line.contains("room to spare")
+}
+
+test "with no chores done, day 29 brings news of four cracks, and none of room to spare"
+    with test_tabs {
+  set_time_limit(120s)
+  tab = open_game(plain_summer())
+  tab.set_frame_rate(2)
+  for _ in 1..29 {
+    if tab.is_visible("Let it split") { wait(2s) }
+    tab.press("n")
+  }
+
+  expect text_of(tab, ".date, .speech span")
+    == "Day 29 of 42 | Crack! There goes the skin in 4 places. Hush. You can hear it growing."
 }
