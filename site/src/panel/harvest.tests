@@ -99,6 +99,21 @@ test "a virtue is offered exactly when it would gain, and there's always a seed 
   }
 }
 
+test "a seed at the top of both grades is as good as it gets, and only such a seed" {
+  tab = open_plot(Plot {})
+  promise = "The sister plant ripened 1 pod. Each makes her seed a grade better, up to grade 9."
+  for (vigor, suppleness, pods, said) in [
+    (9, 9, 1, "The sister plant ripened 1 pod, but the seed is as good as it gets."),
+    (9, 9, 0, "The sister plant ripened no pods, but the seed is as good as it gets."),
+    (9, 8, 1, promise),
+    (8, 9, 1, promise),
+  ] {
+    plot = Plot { day: 42, flesh: 4000, ripeness: 30 * pods, vigor, suppleness }
+    tab.store(:local, "turnip", with_rope(plot, 1))
+    expect text_of(tab, ".next-seed p") == said
+  }
+}
+
 test "one tap too many on a small phone doesn't sow next year's seed" {
   tab = open_plot(Plot { day: 42, flesh: 4000, ripeness: 60 })
   tab.resize(360, 500)

@@ -40,7 +40,10 @@ pub view NextSeed() {
 
   <section class="leaflet next-seed" aria-label="Next year's seed">
     <h2>"Next year's seed"</h2>
-    if @pods == 0 {
+    if play.garden.seed.is_perfect() {
+      ripened = if @pods == 0 { "no pods" } else { @pods.with_noun("pod", "pods") }
+      <p>"The sister plant ripened {ripened}, but the seed is as good as it gets."</p>
+    } else if @pods == 0 {
       <p>"The sister plant ripened no pods, so her seed is no better than this year's."</p>
     } else {
       <p>

@@ -9,6 +9,8 @@ pub type Grade = Int where 0 <= it <= top_grade
 pub data Seed { vigor: Grade = 0, suppleness: Grade = 0 }
 pub Seed is Json
 
+pub fn Seed.is_perfect(self) -> Bool { @vigor == top_grade and @suppleness == top_grade }
+
 // How much sugar its leaves make, as a percentage of a common seed's.
 pub fn Seed.sugar_percent(self) -> Int { 100 + 5 * @vigor }
 
