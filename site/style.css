@@ -390,6 +390,12 @@ body { background: var(--paper) }
   .pace { position: sticky; bottom: 0.5rem; z-index: 1 }
 }
 
+/* On an upright phone that's tall enough, the picture leaves room for Grandpa's longest line and
+   both rows of chores above the day's button. */
+@media (max-width: 32rem) and (min-height: 45rem) {
+  .picture { max-height: calc(100svh - 30rem) }
+}
+
 /* In a short, wide window, as on a sideways phone, the picture has the whole height and only the
    panel scrolls. Grandpa is below the chores, so that a longer line doesn't move them. */
 @media (min-width: 640px) and (320px <= height <= 40rem) and (min-aspect-ratio: 3/2) {

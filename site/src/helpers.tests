@@ -147,6 +147,24 @@ pub fn open_save(save: Str) -> BrowserTab {
   tab
 }
 
+// After Grandma's stay, Grandpa has two cracks to report and two more to warn of, which is the most
+// that he ever says.
+pub fn open_on_longest_line() -> BrowserTab {
+  tab = open_plot(Plot {
+    skies: ["cloudy", "cloudy", "downpour"],
+    moisture: 30,
+    stretches: [(1, 350), (10, 350), (2, 520), (9, 520)],
+  })
+
+  wait(2s)
+  tab.press("g")
+  expect text_of(tab, ".speech span")
+    .starts_with("Grandma minded the garden for 2 days. Crack! There goes the left shoulder and the")
+  expect tab.has_text(css(".speech"), "the left cheek and the right cheek will split")
+  tab.set_frame_rate(1)
+  tab
+}
+
 pub fn call_helpers(tab: BrowserTab, count: Int) {
   for _ in 0..count {
     tab.click(css("#onward"))

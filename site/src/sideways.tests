@@ -1,6 +1,6 @@
 // Windows that are short and wide, as a phone's is when it's held sideways.
 import test_tabs { BrowserTab, css, role, wait }
-import ./helpers { Plot, expect_in_plain_view, open_plot, text_of }
+import ./helpers { Plot, expect_in_plain_view, open_on_longest_line, open_plot, text_of }
 
 with test_tabs
 
@@ -33,21 +33,6 @@ const wide_windows = [
   (640, 320), (640, 426), (896, 320), (896, 597), (897, 598), (960, 640), (962, 641), (1280, 500),
   (1280, 800), (2560, 320),
 ]
-
-// Grandpa has two cracks to report and two more to warn of, which is the most that he ever says.
-fn open_on_longest_line() -> BrowserTab {
-  tab = open_plot(Plot {
-    skies: ["cloudy", "downpour"],
-    stretches: [(1, 400), (10, 400), (8, 500), (9, 500)],
-  })
-
-  wait(2s)
-  tab.press("n")
-  expect text_of(tab, ".speech span").starts_with("Crack! There goes the left shoulder and the")
-    and tab.has_text(css(".speech"), "the right belly and the right cheek will split")
-  tab.set_frame_rate(1)
-  tab
-}
 
 test "in any wide window, the strain and the forecast stay in view however it's scrolled" {
   set_time_limit(120s)
