@@ -158,8 +158,9 @@ pub fn open_on_longest_line() -> BrowserTab {
 
   wait(2s)
   tab.press("g")
-  expect text_of(tab, ".speech span")
-    .starts_with("Grandma minded the garden for 2 days. Crack! There goes the left shoulder and the")
+  expect text_of(tab, ".speech span").starts_with(
+    "Grandma minded the garden for 2 days. Crack! There goes the left shoulder and the"
+  )
   expect tab.has_text(css(".speech"), "the left cheek and the right cheek will split")
   tab.set_frame_rate(1)
   tab
