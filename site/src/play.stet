@@ -51,7 +51,7 @@ pub live lineup = @show else @game.over_the_fence()
 var chosen: Place? = none
 pub live focus: Place = @chosen else most_strained(@readings)?.place else 0
 
-// The cracks that opened last night.
+// The cracks that opened last night, or in Grandma's stay if she has just left.
 pub var fresh_cracks: List<Place> = []
 
 // How many days Grandma stayed, if asking her was the last move.

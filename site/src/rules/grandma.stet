@@ -1,7 +1,7 @@
 // How Grandma minds the garden. She has only the player's own moves to do it with.
 import ./game { Game }
 import ./garden { Garden }
-import ./outline { Place, patch_count }
+import ./outline { Place }
 
 pub const longest_stay = 7
 
