@@ -1,5 +1,6 @@
 // Ways to open the page on a garden whose every number is known.
 import json
+import random
 import test_tabs { BrowserTab, css, open_blank_tab, wait }
 import ./rules/chore { Chore }
 import ./rules/game { Game }
@@ -186,6 +187,16 @@ pub fn color_on_stage(tab: BrowserTab, x: F64, y: F64) -> (Int, Int, Int) {
   (across, down) = on_canvas(tab, x, y)
   color = tab.color_at(css("canvas"), across, down)
   (color.r, color.g, color.b)
+}
+
+// Windows of all sizes from the least to the most, with more of the small ones. As a test's
+// parameters they'd need a new tab each, which is too slow.
+pub fn draw_windows(count: Int, least: (Int, Int), most: (Int, Int)) -> List<(Int, Int)> {
+  var rng = random.new(1)
+  List.filled_by(count, _ => (
+    least.0 + rng.below(1 + rng.below(most.0 - least.0)),
+    least.1 + rng.below(1 + rng.below(most.1 - least.1)),
+  ))
 }
 
 // Expects all of an element to be in a window of this size, with nothing over it.
