@@ -372,7 +372,7 @@ body { background: var(--paper) }
   .bars { height: 3.75rem }
 }
 
-/* On a narrow screen everything is in one column, and the main button stays within reach. */
+/* On a narrow screen everything is in one column. */
 @media (max-width: 56rem) {
   .game {
     display: flex;
@@ -382,18 +382,39 @@ body { background: var(--paper) }
     max-width: 40rem;
     padding: 0.6rem;
   }
-  .picture { height: min(88vw, 28rem) }
+  /* The picture gives up its room to all the rest, from the title down to the day's button. */
+  .picture { --rest: 30rem; height: min(88vw, 28rem, max(14rem, 100svh - var(--rest))) }
+  /* Grandpa always has room for his longest line, or a button could move to where a chore was. */
+  .speech { align-content: center; min-height: 5.5rem; font-size: min(0.92rem, 3.4vw) }
   /* The ring and the bars can be scrolled out of sight, so a warning stays in the window. */
   .speech.alarming { position: sticky; inset-block: 0.25rem; z-index: 2 }
-  html { scroll-padding-top: 5rem }
+  html { scroll-padding-top: 6rem }
   .panel { overflow: visible }
-  .pace { position: sticky; bottom: 0.5rem; z-index: 1 }
+  /* The call for a helper stays within reach. The day's button would lie over the chores. */
+  .game:not(.summer) .pace { position: sticky; bottom: 0.5rem; z-index: 1 }
 }
 
-/* On an upright phone that's tall enough, the picture leaves room for Grandpa's longest line and
-   both rows of chores above the day's button. */
-@media (max-width: 32rem) and (min-height: 45rem) {
-  .picture { max-height: calc(100svh - 30rem) }
+/* A small phone, whichever way it's held, gets smaller controls still. */
+@media (max-width: 24rem), (max-width: 56rem) and (max-height: 47rem),
+  (min-width: 640px) and (320px <= height <= 40rem) and (min-aspect-ratio: 3/2) {
+  .game { gap: 0.3rem; padding: 0.375rem }
+  .masthead { gap: 0.2rem }
+  .masthead h1 { font-size: 0.95rem }
+  .masthead hgroup p { font-size: 0.75rem; line-height: 1.2 }
+  .forecast li { gap: 0; padding: 0.1rem 0 }
+  .forecast svg { width: 1rem; height: 1rem }
+  .picture { --rest: 23.5rem }
+  .speech { padding: 0.2rem 0.6rem; font-size: 0.8rem; line-height: 1.2 }
+  .summer .figures { display: flex; justify-content: space-between; padding-inline: 0.5rem }
+  .summer .figures div { display: flex; align-items: baseline; gap: 0.25rem; white-space: nowrap }
+  .summer .figures dt { font-size: 0.75rem }
+  .summer .figures dd { font-size: 1rem }
+  .big { min-height: 2.5rem }
+  .morning { padding: 0.1rem 0.3rem 0.3rem }
+  .morning h2, .skin h2 { margin-bottom: 0.1rem; font-size: 0.95rem }
+  .chores { grid-template-columns: 1.2fr 1fr 1fr }
+  .chores .chore { min-height: 2.4rem; padding: 0.2rem 0 0.2rem 0.35rem; font-size: 0.8rem }
+  .chores small { font-size: 0.68rem }
 }
 
 /* In a short, wide window, as on a sideways phone, the picture has the whole height and only the
@@ -410,26 +431,15 @@ body { background: var(--paper) }
     gap: 0.3rem 0.5rem;
     height: 100dvh;
     max-width: 110rem;
-    padding: 0.375rem;
   }
-  .masthead { gap: 0.2rem }
-  .masthead h1 { font-size: 0.95rem }
-  .masthead hgroup p { font-size: 0.75rem; line-height: 1.2 }
-  .forecast li { gap: 0; padding: 0.1rem 0 }
-  .forecast svg { width: 1rem; height: 1rem }
   .picture { height: auto }
-  .speech { min-height: 3.4rem; padding: 0.2rem 0.6rem; font-size: 0.8rem; line-height: 1.2 }
+  .speech { align-content: start; min-height: 3.4rem }
   .speech.alarming { position: static }
   .panel { margin-block: 0; padding-block: 0; overflow-y: auto }
-  .pace { position: static }
-  .big { min-height: 2.5rem }
-  .morning { order: -2; padding: 0.1rem 0.3rem 0.3rem }
-  .morning h2, .skin h2 { margin-bottom: 0.1rem; font-size: 0.95rem }
+  .game:not(.summer) .pace { position: static }
+  .morning { order: -2 }
   .skin { padding: 0.3rem 0.6rem }
   .closeup { font-size: 0.85rem }
-  .chores { grid-template-columns: 1.2fr 1fr 1fr }
-  .chores .chore { min-height: 2.4rem; padding: 0.2rem 0 0.2rem 0.35rem; font-size: 0.8rem }
-  .chores small { font-size: 0.68rem }
 
   /* Stet's own messages, such as that a save failed, would lie over Grandpa and the day's button. */
   #notices { inset: 0.375rem 0.375rem auto auto; width: 304px }
