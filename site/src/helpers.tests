@@ -2,6 +2,10 @@
 import json
 import random
 import test_tabs { BrowserTab, css, open_blank_tab, wait }
+import ./picture/bulb { angle_of }
+import ./picture/camera { Camera }
+import ./picture/geometry { Point }
+import ./picture/motion { Motion }
 import ./rules/chore { Chore }
 import ./rules/game { Game }
 import ./rules/rival { Rival }
@@ -212,4 +216,30 @@ pub fn expect_in_plain_view(tab: BrowserTab, target: Str, width: Int, height: In
 
   // Pointing didn't have to scroll.
   expect tab.bounding_box(target) == box
+}
+
+// Expects the canvas to have the ring of the plain summer's day 28, with no chores done: four red
+// gauges with their tags, two cracked ones, and six green.
+pub fn expect_four_splits_drawn(tab: BrowserTab) {
+  box = tab.bounding_box(css("canvas"))
+  motion = Motion(idle_until(28).garden(), none)
+  camera = Camera(box.width, box.height, motion)
+  for place in 0..12 {
+    gauge = color_seen(tab, camera, motion.bulb().edge(angle_of(place), outside: 13.0))
+    will_split = place is 0..=2 | 11
+    expect (gauge == 0xe5302a) == will_split and (gauge == 0x4fc3a1) == (place is 3..=8)
+
+    // A tag is tiny here, and most of it is lettering.
+    tag = motion.bulb().edge(angle_of(place), outside: 66.0)
+    has_tag = [-9.0, -8.0, 8.0, 9.0].any(down => {
+      color_seen(tab, camera, Point { x: tag.x, y: tag.y + down }) == 0xb81d18
+    })
+    expect has_tag == will_split
+  }
+}
+
+fn color_seen(tab: BrowserTab, camera: Camera, point: Point) -> Int {
+  (x, y) = (camera.origin.x + point.x * camera.scale, camera.origin.y + point.y * camera.scale)
+  color = tab.color_at(css("canvas"), x, y)
+  (color.r << 16) | (color.g << 8) | color.b
 }

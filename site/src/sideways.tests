@@ -1,10 +1,13 @@
 // Windows that are short and wide, as a phone's is when it's held sideways.
 import test_tabs { BrowserTab, css, role, wait }
-import ./helpers { Plot, expect_in_plain_view, open_on_longest_line, open_plot, text_of }
+import ./helpers {
+  Plot, expect_four_splits_drawn, expect_in_plain_view, idle_until, open_game, open_on_longest_line,
+  open_plot, text_of,
+}
 
 with test_tabs
 
-const phones = [(640, 320), (667, 331), (844, 340), (932, 370)]
+const phones = [(568, 280), (640, 320), (667, 331), (844, 340), (932, 370)]
 
 // The camera's tests keep the ring and its tags inside the canvas.
 fn expect_strain_in_view(tab: BrowserTab, width: Int, height: Int) {
@@ -58,6 +61,24 @@ fn bring_into_view(tab: BrowserTab, control: Str, width: Int, height: Int) {
   (box, panel) = (tab.bounding_box(control), tab.bounding_box(css(".panel")))
   tab.scroll_by(css(".panel"), 0.0, box.y + box.height / 2.0 - panel.y - panel.height / 2.0)
   expect_in_plain_view(tab, control, width, height)
+}
+
+test "a small sideways phone has the ring of a morning on which four patches will split" {
+  set_time_limit(120s)
+  (width, height) = each((568, 280), (568, 320), (667, 300), (844, 290))
+  tab = open_game(idle_until(28))
+  tab.resize(width, height, pixel_ratio: 2.0)
+  wait(400ms)
+  expect tab.texts(css(".bar.is-splitting")) == ["118", "117", "118", "120"]
+  expect text_of(tab, "#onward") == "Let it split" and tab.is_visible(css(".speech.alarming"))
+  expect_strain_in_view(tab, width, height)
+  expect_four_splits_drawn(tab)
+  bring_into_view(tab, "Shade left", width, height)
+  tab.click("Shade left")
+  wait(400ms)
+  expect text_of(tab, ".chores-left") == "1 left today"
+  expect_strain_in_view(tab, width, height)
+  expect_four_splits_drawn(tab)
 }
 
 test "in the smallest wide window, each control can be brought fully into view" {
