@@ -1,8 +1,8 @@
 // Windows that are short and wide, as a phone's is when it's held sideways.
 import test_tabs { BrowserTab, css, role, wait }
 import ./helpers {
-  Plot, expect_four_splits_drawn, expect_in_plain_view, idle_until, open_game, open_on_longest_line,
-  open_plot, text_of,
+  Plot, draw_windows, expect_four_splits_drawn, expect_in_plain_view, idle_until, open_game,
+  open_on_longest_line, open_plot, text_of,
 }
 
 with test_tabs
@@ -32,15 +32,20 @@ test "on a sideways phone, the ring can be watched as it answers a chore" {
 }
 
 // These are at the edges of the rule, and on each side of where the styles change.
-const wide_windows = [
-  (640, 320), (640, 426), (896, 320), (896, 597), (897, 598), (960, 640), (962, 641), (1280, 500),
-  (1280, 800), (2560, 320),
+const edge_windows: List<(Int, Int)> = [
+  (568, 280), (568, 378), (640, 320), (640, 426), (896, 320), (896, 597), (897, 280), (897, 598),
+  (960, 640), (962, 641), (1280, 500), (1280, 800), (2560, 280), (2560, 320),
 ]
+
+fn wide_windows() -> List<(Int, Int)> {
+  drawn = draw_windows(6, (568, 280), (1400, 500))
+  edge_windows + drawn.map(((width, height)) => (width, min(height, width * 2 / 3)))
+}
 
 test "in any wide window, the strain and the forecast stay in view however it's scrolled" {
   set_time_limit(120s)
   tab = open_on_longest_line()
-  (width, height) = each(wide_windows)
+  (width, height) = each(wide_windows())
   tab.resize(width, height)
   for scroll in [0.0, 100.0, 2000.0] {
     for part in ["canvas", ".panel"] { tab.scroll_by(css(part), 0.0, scroll) }
@@ -53,7 +58,7 @@ test "in any wide window, the strain and the forecast stay in view however it's 
   // Nothing has been squeezed to make it fit.
   expect tab.bounding_boxes(css(".forecast span")).all(name => name.height >= 10.0)
   canvas = tab.bounding_box(css("canvas"))
-  expect canvas.width >= 300.0 and canvas.height >= 300.0
+  expect canvas.width >= F64(min(300, width - 330)) and canvas.height >= F64(min(300, height - 20))
 }
 
 // Turns the wheel until a control is as near the middle of the panel as it'll go.
@@ -81,10 +86,11 @@ test "a small sideways phone has the ring of a morning on which four patches wil
   expect_four_splits_drawn(tab)
 }
 
-test "in the smallest wide window, each control can be brought fully into view" {
+test "in the smallest wide windows, each control can be brought fully into view" {
   set_time_limit(120s)
   tab = open_plot(Plot { stretches: [(0, 400), (11, 400)] })
-  tab.resize(640, 320)
+  (width, height) = each((568, 280), (640, 320))
+  tab.resize(width, height)
 
   // This gives Undo something to do, since a disabled control can't be pointed at.
   tab.press("z")
@@ -92,8 +98,8 @@ test "in the smallest wide window, each control can be brought fully into view" 
     "Undo", "Water sister", "Water turnip", "Shade left", "Shade right", "Heap left", "Heap right",
     "Thin its leaf", "Over the fence", "How to play", "Almanac", "Harvest early", "Sound",
   ]
-  for control in controls { bring_into_view(tab, control, 640, 320) }
-  bring_into_view(tab, css(".bars"), 640, 320)
+  for control in controls { bring_into_view(tab, control, width, height) }
+  bring_into_view(tab, css(".bars"), width, height)
 }
 
 test "on a sideways phone, the harvest can be played through to next year" {
