@@ -346,7 +346,7 @@ body { background: var(--paper) }
 }
 
 /* A narrow window and a short one both get smaller controls, with the chores before the bars. */
-@media (max-width: 56rem), (320px <= height <= 40rem) and (min-aspect-ratio: 3/2) {
+@media (max-width: 56rem), (280px <= height <= 40rem) and (min-aspect-ratio: 3/2) {
   .masthead { flex-direction: column; align-items: stretch }
   .masthead hgroup {
     display: flex;
@@ -396,7 +396,7 @@ body { background: var(--paper) }
 
 /* A small phone, whichever way it's held, gets smaller controls still. */
 @media (max-width: 24rem), (max-width: 56rem) and (max-height: 47rem),
-  (min-width: 640px) and (320px <= height <= 40rem) and (min-aspect-ratio: 3/2) {
+  (min-width: 568px) and (280px <= height <= 40rem) and (min-aspect-ratio: 3/2) {
   .game { gap: 0.3rem; padding: 0.375rem }
   .masthead { gap: 0.2rem }
   .masthead h1 { font-size: 0.95rem }
@@ -419,7 +419,7 @@ body { background: var(--paper) }
 
 /* In a short, wide window, as on a sideways phone, the picture has the whole height and only the
    panel scrolls. Grandpa is below the chores, so that a longer line doesn't move them. */
-@media (min-width: 640px) and (320px <= height <= 40rem) and (min-aspect-ratio: 3/2) {
+@media (min-width: 568px) and (280px <= height <= 40rem) and (min-aspect-ratio: 3/2) {
   .game {
     position: relative;
     display: grid;

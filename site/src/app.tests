@@ -64,7 +64,7 @@ test "a warning is wholly in the window, whatever its size and however far it's 
   tab = open_plot(Plot { stretches: [(1, 400), (10, 400)] })
   tab.set_frame_rate(1)
   for width in [320, 640, 896, 897, 1280] {
-    for height in [280, 430, 700] {
+    for height in [260, 280, 430, 700] {
       tab.resize(width, height)
       for scroll in [-2000.0, 300.0, 2000.0] {
         tab.scroll_by(css("main"), 0.0, scroll)

@@ -19,7 +19,7 @@ test "the ring is in view where it bulges most between two patches' middles" {
 fn expect_ring_in_view(first: [Flesh], rest: Flesh) {
   flesh = List.filled_by(12, place => F64(first.get(place) else rest))
   motion = Motion { ..Motion(Garden(Seed {}, 1), none), flesh }
-  (width, height) = each((850.0, 630.0), (320.0, 400.0), (630.0, 220.0))
+  (width, height) = each((850.0, 630.0), (320.0, 400.0), (630.0, 220.0), (244.0, 268.0))
   frame = Camera(width, height, motion).frame()
   for place in 0..12 {
     // A tag is 60 by 24.
