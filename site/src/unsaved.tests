@@ -1,6 +1,9 @@
 // What the page says while a move hasn't been saved.
-import test_tabs { BrowserTab, css, wait }
-import ./helpers { expect_four_splits_drawn, expect_in_plain_view, idle_until, open_game, text_of }
+import test_tabs { BrowserTab, css, open_blank_tab, open_tab, wait }
+import ./helpers {
+  Plot, draw_windows, expect_four_splits_drawn, expect_in_plain_view, idle_until, open_game,
+  open_plot, pulled_up, text_of,
+}
 
 with test_tabs
 
@@ -44,4 +47,96 @@ test "the message leaves the ring, Grandpa's warning and both buttons in view" {
   }
 
   expect_four_splits_drawn(tab)
+}
+
+type Step = next_day | grandma | chore | undo | sound | fill | free | dismiss | reload
+type Steps = List<Step> where it.size <= 10
+
+fn game_shown(tab: BrowserTab) -> (Text, Text?) {
+  (text_of(tab, "header, .figures, .bars, .morning"), tab.attribute("Sound", "aria-pressed"))
+}
+
+test "the message is there exactly when a reload would lose something" (steps: Steps) {
+  set_time_limit(120s)
+  tab = open_game(idle_until(1))
+  tab.set_storage_full(true)
+  for step in steps {
+    match step {
+      :next_day => tab.press("n")
+      :grandma => tab.press("g")
+      :chore => tab.press("z")
+      :undo => tab.press("u")
+      :sound => tab.click("Sound")
+      :fill | :free => tab.set_storage_full(step == :fill)
+      :dismiss => if tab.is_visible("Dismiss") { tab.click("Dismiss") } else { tab.press("escape") }
+      :reload => tab.reload()
+    }
+
+    fresh = open_tab("/")
+    expect tab.is_visible(message) == (game_shown(fresh) != game_shown(tab))
+    fresh.close()
+  }
+}
+
+test "each move of a harvest brings the message, until the next is saved" {
+  set_time_limit(120s)
+  tab = open_plot(Plot { day: 41, flesh: 4000 })
+  tab.set_frame_rate(1)
+  failing = each(0..4)
+  for at, label in ["Next day", "Fetch the rope", "Call Grandpa", "Sow her seed", "Next day"] {
+    tab.set_storage_full(at == failing)
+    tab.click(label)
+    wait(1500ms)
+    expect tab.is_visible(message) == (at == failing)
+  }
+}
+
+test "a first seed that can't be saved brings the message" {
+  tab = open_blank_tab()
+  tab.set_storage_full(true)
+  tab.visit("/")
+  expect tab.is_visible(message)
+}
+
+test "a sound setting that wasn't saved is saved with the next move" {
+  tab = open_game(idle_until(1))
+  tab.set_storage_full(true)
+  tab.click("Sound")
+  expect tab.is_visible(message)
+  tab.set_storage_full(false)
+  tab.press("n")
+  expect not tab.is_visible(message)
+  tab.reload()
+  expect tab.attribute("Sound", "aria-pressed") == "false"
+}
+
+test "a tab with unsaved moves doesn't erase another's game, and goes on saying so" {
+  tab = open_game(idle_until(1))
+  tab.set_storage_full(true)
+  tab.press("g")
+  tab.set_storage_full(false)
+  other = open_tab("/")
+  other.press("n")
+  tab.press("n")
+  expect text_of(tab, ".date") == "Day 9 of 42" and tab.is_visible(message)
+  expect text_of(other, ".date") == "Day 2 of 42" and not other.is_visible(message)
+}
+
+test "in any window the message is in view, covers nothing and moves no control" {
+  set_time_limit(120s)
+  tab = open_game(each(idle_until(28), pulled_up(idle_until(43))))
+  tab.set_frame_rate(1)
+  windows: List<(Int, Int)> = [(320, 150), (320, 209), (897, 209), (1200, 150), (568, 280)]
+  for (width, height) in windows + draw_windows(12, (320, 150), (1400, 1200)) {
+    tab.resize(width, height)
+    controls = tab.bounding_boxes(css("button, .speech"))
+    tab.set_storage_full(true)
+    tab.fire_event("Sound", "click")
+    expect_message_in_view(tab, width, height)
+    box = tab.bounding_box(css("[role=alert]"))
+    expect tab.bounding_boxes(css("button, .speech")) == controls
+    expect not tab.bounding_boxes(css("button, .speech, canvas")).any(part => part.overlaps(box))
+    tab.set_storage_full(false)
+    tab.fire_event("Sound", "click")
+  }
 }
