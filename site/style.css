@@ -40,9 +40,9 @@ body { background: var(--paper) }
   color: var(--primary-text);
 }
 
-/* The notice takes its room from the stage, so no control moves when it goes. */
+/* A notice takes its room from the stage, so no control moves when it comes or goes. */
 .picture { grid-area: stage; display: flex; flex-direction: column; gap: 0.4rem }
-.lost-save {
+.save-notice {
   margin: 0;
   padding: 0.4rem 0.7rem;
   border: 1px solid #c9861a;
@@ -50,6 +50,11 @@ body { background: var(--paper) }
   background: #fff0c2;
   font-size: 0.9rem;
   line-height: 1.25;
+}
+
+/* In so short a window the stage has no room to give, so this one lies over the title. */
+@media (max-height: 14rem) {
+  .unsaved { position: absolute; inset: 0.25rem auto auto 0.25rem; z-index: 1 }
 }
 
 .stage {
@@ -404,6 +409,7 @@ body { background: var(--paper) }
   .forecast li { gap: 0; padding: 0.1rem 0 }
   .forecast svg { width: 1rem; height: 1rem }
   .picture { --rest: 23.5rem }
+  .save-notice { padding: 0.15rem 0.6rem; font-size: 0.8rem }
   .speech { padding: 0.2rem 0.6rem; font-size: 0.8rem; line-height: 1.2 }
   .summer .figures { display: flex; justify-content: space-between; padding-inline: 0.5rem }
   .summer .figures div { display: flex; align-items: baseline; gap: 0.25rem; white-space: nowrap }
@@ -441,7 +447,7 @@ body { background: var(--paper) }
   .skin { padding: 0.3rem 0.6rem }
   .closeup { font-size: 0.85rem }
 
-  /* Stet's own messages, such as that a save failed, would lie over Grandpa and the day's button. */
+  /* Stet's own messages, such as that of a panic, would lie over Grandpa and the day's button. */
   #notices { inset: 0.375rem 0.375rem auto auto; width: 304px }
 
   /* Until the rope is tied, the day's button is lifted out of the panel, to a row of its own. */

@@ -38,6 +38,9 @@ view Page() {
       if play.game.is_growing() { <Forecast/> }
     </header>
     <div class="picture">
+      if play.has_unsaved_changes {
+        <p class="save-notice unsaved" role="alert">"Your changes couldn't be saved on this device."</p>
+      }
       if play.has_lost_save { <LostSave/> }
       <Stage/>
     </div>
@@ -57,7 +60,7 @@ view LostSave() {
     Window.scroll("html", 0, 0)
   }
 
-  <p class="lost-save" role="alert">
+  <p class="save-notice" role="alert">
     "Your saved garden couldn't be read, so this is a new seed. "
     "Your first move will set the old save aside."
   </p>

@@ -17,7 +17,9 @@ import ./sound
 const time_to_notice = 800ms
 
 var first_game = Game(new_luck())
-live saved = storage.slot("turnip", @first_game, on.outside_change: forget_the_day())
+
+live saved =
+  storage.slot("turnip", @first_game, shows_notice: false, on.outside_change: forget_the_day())
 
 // A first seed is saved at once, or a reload would bring other weather. A save that can't be read
 // is left where it is until the player makes a move.
@@ -29,6 +31,9 @@ task keep_first_seed {
 
 // Whether the first seed stands in for a save that can't be read.
 pub live has_lost_save = @saved.is_unreadable and @saved.found is none
+
+// Whether a reload would lose something.
+pub live has_unsaved_changes = @saved.has_failed or sound.is_unsaved
 
 pub live game = @saved.value
 pub live garden = @game.garden()
@@ -107,6 +112,7 @@ fn make_move(press: Press, move: fn(edit Game)) -> Bool {
   var next = copy @game
   move(edit next)
   @grandmas_stay = none
+  sound.save_again()
   @saved.change(newest => {
     is_current = newest == shown
     if is_current { newest = copy next }

@@ -2,13 +2,19 @@
 import browser
 import storage
 
-live setting = storage.slot("turnip-sound", true)
+live setting = storage.slot("turnip-sound", true, shows_notice: false)
 pub live is_on = @setting.value
+pub live is_unsaved = @setting.has_failed
 
 // A browser allows sound only after a click or a key press, so this is made for the first note.
 var audio: AudioContext? = none
 
 pub fn toggle() { @setting.set(not @is_on) }
+
+// Each move calls this, or the message about a failed save could stay until the sound was toggled.
+pub fn save_again() {
+  if @is_unsaved { @setting.set(@is_on) }
+}
 
 pub type Sound = day | pour | snip | thud | crack | heave | fanfare
 

@@ -1,9 +1,12 @@
 // What the page says while a move hasn't been saved.
+import json
+import random
 import test_tabs { BrowserTab, css, open_blank_tab, open_tab, wait }
 import ./helpers {
   Plot, draw_windows, expect_four_splits_drawn, expect_in_plain_view, idle_until, open_game,
   open_plot, pulled_up, text_of,
 }
+import ./rules/game { Game }
 
 with test_tabs
 
@@ -50,17 +53,25 @@ test "the message leaves the ring, Grandpa's warning and both buttons in view" {
 }
 
 type Step = next_day | grandma | chore | undo | sound | fill | free | dismiss | reload
-type Steps = List<Step> where it.size <= 10
 
-fn game_shown(tab: BrowserTab) -> (Text, Text?) {
-  (text_of(tab, "header, .figures, .bars, .morning"), tab.attribute("Sound", "aria-pressed"))
+// The only chore here is Heap left, so the day and the count of chores tell any two games apart.
+fn would_lose_something(tab: BrowserTab) -> Bool {
+  saved = json.decode<Game>(tab.stored(:local, "turnip") else "")
+  saved_figures = "Day {saved.garden().day + 1} of 42 | {saved.chores_left()} left today"
+  saved_sound = tab.stored(:local, "turnip-sound") else "true"
+  text_of(tab, ".date, .chores-left") != saved_figures
+    or tab.attribute("Sound", "aria-pressed") != saved_sound
 }
 
-test "the message is there exactly when a reload would lose something" (steps: Steps) {
+// As a test's parameter, the steps would need 200 tabs, which is too slow.
+test "the message is there whenever a reload would lose something, and not once all is saved" {
   set_time_limit(120s)
   tab = open_game(idle_until(1))
   tab.set_storage_full(true)
-  for step in steps {
+  var rng = random.new(each(0..10)), has_failed_save = false
+  for _ in 0..25 {
+    step = Step.all[rng.below(Step.all.size)]
+    before = tab.stored(:local, "turnip")
     match step {
       :next_day => tab.press("n")
       :grandma => tab.press("g")
@@ -72,9 +83,13 @@ test "the message is there exactly when a reload would lose something" (steps: S
       :reload => tab.reload()
     }
 
-    fresh = open_tab("/")
-    expect tab.is_visible(message) == (game_shown(fresh) != game_shown(tab))
-    fresh.close()
+    would_lose = would_lose_something(tab)
+    if step == :reload or tab.stored(:local, "turnip") != before { has_failed_save = false }
+    if would_lose { has_failed_save = true }
+
+    // A change that's been taken back may have failed to save too, and then there's nothing to
+    // lose.
+    if would_lose or not has_failed_save { expect tab.is_visible(message) == would_lose }
   }
 }
 
@@ -126,7 +141,7 @@ test "in any window the message is in view, covers nothing and moves no control"
   set_time_limit(120s)
   tab = open_game(each(idle_until(28), pulled_up(idle_until(43))))
   tab.set_frame_rate(1)
-  windows: List<(Int, Int)> = [(320, 150), (320, 209), (897, 209), (1200, 150), (568, 280)]
+  windows: List<(Int, Int)> = [(320, 150), (320, 225), (897, 225), (1200, 150), (568, 280)]
   for (width, height) in windows + draw_windows(12, (320, 150), (1400, 1200)) {
     tab.resize(width, height)
     controls = tab.bounding_boxes(css("button, .speech"))
