@@ -1,7 +1,7 @@
 import json
 import test_tabs { BrowserTab, css, wait }
 import ./bulb { angle_of }
-import ../helpers { Plot, idle_until, open_game, pulled_up }
+import ../helpers { Plot, expect_in_plain_view, idle_until, open_game, pulled_up, text_of }
 import ../rules/game { Game }
 
 test "any four turnips are drawn at one scale, each within its quarter" (
@@ -91,5 +91,43 @@ test "at the show, each grower's rosette has the color of their prize" with test
   for at, hex in [0x8a7f78, 0xc9861a, 0x2f6fae, 0xc8302a] {
     color = tab.color_at(css("#row"), box.width * (F64(at) + 0.65) / 4.0 + 12.0, box.height * 0.84)
     expect (color.r << 16) | (color.g << 8) | color.b == hex
+  }
+}
+
+// Opens Over the fence on day 29, or else the show, and returns what it should have.
+fn open_row(is_show: Bool) -> (BrowserTab, Lineup) {
+  game = if is_show { pulled_up(idle_until(43)) } else { idle_until(29) }
+  tab = open_game(game)
+  tab.set_frame_rate(1)
+  tab.click(css(".neighbors button"))
+  expect text_of(tab, ".entries dl div:nth-child(2) dd")
+    == if is_show { "212 | 437 | 393 | 671" } else { "90 | 180 | 139 | 253" }
+  (tab, game.show() else game.over_the_fence())
+}
+
+fn expect_four_turnips(tab: BrowserTab, lineup: Lineup, width: Int, height: Int) {
+  tab.resize(width, height, pixel_ratio: 2.0)
+  wait(1s)
+  box = tab.bounding_box(css("#row"))
+  expect box.height >= 80.0 and not tab.overflows_horizontally(css(".lineup, .entries li"))
+  gardens = lineup.entries.map(entry => entry.garden)
+  for spot in spots_in(box.width, box.height, gardens, lineup.phase == :judged) {
+    (red, _, blue) =
+      color_at(tab, spot, spot.bulb.edge(angle_of(5), outside: -0.3 * spot.bulb.radius))
+    expect red > 215 and blue > 150
+  }
+
+  for part in ["#row", ".lineup button"] {
+    below = tab.bounding_box(css(part))
+    tab.scroll_by(css(".lineup"), 0.0, below.y + below.height / 2.0 - F64(height) / 2.0)
+    expect_in_plain_view(tab, css(part), width, height)
+  }
+}
+
+test "a small sideways phone has all four turnips, and a way back to the garden" with test_tabs {
+  set_time_limit(120s)
+  (tab, lineup) = open_row(each(false, true))
+  for (width, height) in [(568, 320), (568, 280), (592, 360), (513, 320), (546, 260)] {
+    expect_four_turnips(tab, lineup, width, height)
   }
 }
