@@ -1,7 +1,9 @@
 import json
 import test_tabs { BrowserTab, css, wait }
 import ./bulb { angle_of }
-import ../helpers { Plot, expect_in_plain_view, idle_until, open_game, pulled_up, text_of }
+import ../helpers {
+  Plot, draw_windows, expect_in_plain_view, idle_until, open_game, pulled_up, text_of,
+}
 import ../rules/game { Game }
 
 test "any four turnips are drawn at one scale, each within its quarter" (
@@ -128,6 +130,16 @@ test "a small sideways phone has all four turnips, and a way back to the garden"
   set_time_limit(120s)
   (tab, lineup) = open_row(each(false, true))
   for (width, height) in [(568, 320), (568, 280), (592, 360), (513, 320), (546, 260)] {
+    expect_four_turnips(tab, lineup, width, height)
+  }
+}
+
+// The edges are the smallest windows, and those on each side of where the styles change.
+test "so has a window of any size" with test_tabs {
+  set_time_limit(120s)
+  (tab, lineup) = open_row(each(false, true))
+  edges: List<(Int, Int)> = [(512, 260), (599, 399), (600, 150), (600, 545), (320, 150)]
+  for (width, height) in edges + draw_windows(12, (320, 150), (1400, 1200)) {
     expect_four_turnips(tab, lineup, width, height)
   }
 }
