@@ -305,7 +305,12 @@ body { background: var(--paper) }
 .lineup { width: min(60rem, 100vw - 0.75rem); max-height: calc(100dvh - 0.75rem) }
 .lineup[open] { display: grid; gap: 0.75rem }
 .lineup > *, .lineup hgroup > * { margin: 0 }
-.lineup canvas { width: 100%; height: min(30vw, 17rem, 100dvh - 20rem); border-radius: 12px }
+.lineup canvas {
+  width: 100%;
+  height: min(30vw, 17rem, 100dvh - 20rem);
+  min-height: 5rem;
+  border-radius: 12px;
+}
 .entries {
   display: grid;
   grid-template-columns: repeat(4, minmax(0, 1fr));
@@ -338,13 +343,14 @@ body { background: var(--paper) }
 }
 
 /* In a short window the button joins the title, and the figures go in pairs. */
-@media (min-width: 600px) and (max-height: 34rem) {
+@media (min-width: 568px) and (max-height: 34rem) {
   .lineup[open] { grid-template-columns: 1fr auto; gap: 0.3rem; padding: 0.4rem }
   .lineup > * { grid-column: 1 / -1 }
   .lineup hgroup { grid-area: 1 / 1 }
   .lineup footer { grid-area: 1 / 2; padding: 0 }
-  .lineup canvas { height: clamp(5rem, 100dvh - 13rem, 26vw) }
+  .lineup canvas { height: min(100dvh - 13rem, 26vw) }
   .lineup h2 { font-size: 1.1rem; line-height: 1.1 }
+  .entries { font-size: min(1em, 2.12vw) }
   .entries dl { display: grid; grid-template-columns: auto auto; justify-content: space-between }
   .entries dl div { justify-content: start; gap: 0.25em }
   .entries p, .award { margin-top: 0.2em }

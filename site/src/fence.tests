@@ -126,7 +126,7 @@ test "on a phone, upright or sideways, all of the dialog can be read without scr
 
   tab.set_frame_rate(1)
   tab.click(css(".neighbors button"))
-  for (width, height) in [(390, 760), (640, 320), (844, 340), (1280, 800)] {
+  for (width, height) in [(390, 760), (568, 320), (640, 320), (844, 340), (1280, 800)] {
     tab.resize(width, height)
     wait(1s)
     for part in [".lineup hgroup", "#row", ".lineup button", ".entries li:last-child"] {

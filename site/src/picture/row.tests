@@ -10,7 +10,7 @@ test "any four turnips are drawn at one scale, each within its quarter" (
   sizes: [u16; 4],
   lump: u8,
 ) {
-  (width, height) = each((364.0, 140.0), (614.0, 112.0), (910.0, 272.0))
+  (width, height) = each((364.0, 140.0), (614.0, 112.0), (910.0, 272.0), (520.0, 80.0))
   gardens = sizes.map(size => {
     plot = Plot { day: 42, flesh: 1800 + Int(size) * 3 / 4, swollen: [Int(lump) % 16] }
     json.decode<Game>(plot.json()).garden()
@@ -138,7 +138,9 @@ test "a small sideways phone has all four turnips, and a way back to the garden"
 test "so has a window of any size" with test_tabs {
   set_time_limit(120s)
   (tab, lineup) = open_row(each(false, true))
-  edges: List<(Int, Int)> = [(512, 260), (599, 399), (600, 150), (600, 545), (320, 150)]
+  edges: List<(Int, Int)> = [
+    (512, 260), (567, 399), (568, 150), (568, 545), (599, 399), (600, 150), (600, 545), (320, 150),
+  ]
   for (width, height) in edges + draw_windows(12, (320, 150), (1400, 1200)) {
     expect_four_turnips(tab, lineup, width, height)
   }
