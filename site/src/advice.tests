@@ -1,5 +1,5 @@
 import json
-import test_tabs { wait }
+import test_tabs { open_tab, wait }
 import ./helpers { Plot, open_game, plain_summer, text_of }
 import ./rules/game { Game }
 
@@ -45,16 +45,28 @@ test "he never reports a crack and adds that the skin has room to spare" {
     and not line.contains("room to spare")
 }
 
-test "with no chores done, day 29 brings news of four cracks, and none of room to spare"
+test "with no chores done, the skin has room to spare until it cracks, and not after a reload"
     with test_tabs {
   set_time_limit(120s)
   tab = open_game(plain_summer())
   tab.set_frame_rate(2)
-  for _ in 1..29 {
+  for day in 1..29 {
+    if day == 10 {
+      expect text_of(tab, ".cracks, .speech span")
+        == "The skin has room to spare. More water, more turnip. | 0"
+    }
+
+    if day == 17 {
+      expect text_of(tab, ".cracks, .speech span") == "More water, more turnip. | 2"
+    }
+
     if tab.is_visible("Let it split") { wait(2s) }
     tab.press("n")
   }
 
   expect text_of(tab, ".date, .speech span")
     == "Day 29 of 42 | Crack! There goes the skin in 4 places. Hush. You can hear it growing."
+  expect text_of(open_tab("/"), ".speech span") == "More water, more turnip."
+  tab.reload()
+  expect text_of(tab, ".speech span") == "More water, more turnip."
 }
