@@ -45,6 +45,8 @@ fn named(places: [Place]) -> Text {
 }
 
 fn hint(garden: Garden, has_just_cracked: Bool) -> Text {
+  claim if garden.patches.any(patch => patch.is_cracked) { not result.contains("room to spare") }
+
   sky = garden.sky()
   if garden.day == 0 {
     return "One seed, one summer! Water makes it swell. The ring shows the strain on its skin, so don't let that fill up."

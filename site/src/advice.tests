@@ -45,6 +45,26 @@ test "he never reports a crack and adds that the skin has room to spare" {
     and not line.contains("room to spare")
 }
 
+test "on no morning of any summer does a cracked turnip's skin have room to spare" (
+  luck: u32,
+  waterings: [Bool; 42],
+) {
+  var game = Game(luck)
+  for is_watered in waterings {
+    if is_watered and game.can_do(:water) { game.do_chore(:water) }
+    garden = game.garden()
+    is_whole = not garden.patches.any(patch => patch.is_cracked)
+    for stay in [none, 0, 3, 7] {
+      // Last night's cracks may have been forgotten, so none is passed.
+      line = advice_on(garden, true, [], stay: stay)
+      expect line.contains("room to spare")
+        == (is_whole and line.contains("More water, more turnip."))
+    }
+
+    game.pass_day()
+  }
+}
+
 test "with no chores done, the skin has room to spare until it cracks, and not after a reload"
     with test_tabs {
   set_time_limit(120s)
