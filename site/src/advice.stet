@@ -73,10 +73,12 @@ fn hint(garden: Garden, has_just_cracked: Bool) -> Text {
     return "Tight as a drum, but it'll hold tonight. That's how prizes are won."
   }
 
-  if garden.bed.wetness(sky) < 80 and not has_just_cracked {
-    "The skin has room to spare. More water, more turnip."
-  } else {
+  if garden.bed.wetness(sky) >= 80 or has_just_cracked {
     "Hush. You can hear it growing."
+  } else if garden.cracks() > 0 {
+    "More water, more turnip."
+  } else {
+    "The skin has room to spare. More water, more turnip."
   }
 }
 

@@ -39,7 +39,7 @@ test "if Grandma left early and no patch is in danger, he blames the water and d
 
 test "he never reports a crack and adds that the skin has room to spare" {
   garden = json.decode<Game>(Plot { cracked: [1] }.json()).garden()
-  expect advice_on(garden, true, []).contains("room to spare")
+  expect advice_on(garden, true, []) == "More water, more turnip."
   line = advice_on(garden, true, [1], stay: each(none, 7))
   expect line.contains("Crack! There goes the left shoulder.")
     and not line.contains("room to spare")
