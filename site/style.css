@@ -52,8 +52,8 @@ body { background: var(--paper) }
   line-height: 1.25;
 }
 
-/* In so short a window the stage has no room to give, so this one lies over the title. */
-@media (max-height: 14rem) {
+/* In so short a window the stage may have no room to give, so this one lies over the title. */
+@media (height < 280px) {
   .unsaved { position: absolute; inset: 0.25rem auto auto 0.25rem; z-index: 1 }
 }
 

@@ -4,7 +4,7 @@ import random
 import test_tabs { BrowserTab, css, open_blank_tab, open_tab, wait }
 import ./helpers {
   Plot, draw_windows, expect_four_splits_drawn, expect_in_plain_view, idle_until, open_game,
-  open_plot, pulled_up, text_of,
+  open_on_longest_line, open_plot, pulled_up, text_of,
 }
 import ./rules/game { Game }
 
@@ -139,9 +139,16 @@ test "a tab with unsaved moves doesn't erase another's game, and goes on saying 
 
 test "in any window the message is in view, covers nothing and moves no control" {
   set_time_limit(120s)
-  tab = open_game(each(idle_until(28), pulled_up(idle_until(43))))
+  tab = if each(true, false) {
+    open_on_longest_line()
+  } else {
+    open_game(pulled_up(idle_until(43)))
+  }
+
   tab.set_frame_rate(1)
-  windows: List<(Int, Int)> = [(320, 150), (320, 225), (897, 225), (1200, 150), (568, 280)]
+  windows: List<(Int, Int)> = [
+    (320, 150), (320, 280), (897, 225), (897, 279), (1200, 150), (568, 280),
+  ]
   for (width, height) in windows + draw_windows(12, (320, 150), (1400, 1200)) {
     tab.resize(width, height)
     controls = tab.bounding_boxes(css("button, .speech"))
