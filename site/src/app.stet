@@ -39,7 +39,9 @@ view Page() {
     </header>
     <div class="picture">
       if play.has_unsaved_changes {
-        <p class="save-notice unsaved" role="alert">"Your changes couldn't be saved on this device."</p>
+        <p class="save-notice unsaved" role="alert">
+          "Your changes couldn't be saved on this device."
+        </p>
       }
       if play.has_lost_save { <LostSave/> }
       <Stage/>

@@ -197,10 +197,13 @@ pub fn color_on_stage(tab: BrowserTab, x: F64, y: F64) -> (Int, Int, Int) {
 // parameters they'd need a new tab each, which is too slow.
 pub fn draw_windows(count: Int, least: (Int, Int), most: (Int, Int)) -> List<(Int, Int)> {
   var rng = random.new(1)
-  List.filled_by(count, _ => (
-    least.0 + rng.below(1 + rng.below(most.0 - least.0)),
-    least.1 + rng.below(1 + rng.below(most.1 - least.1)),
-  ))
+  List.filled_by(
+    count,
+    _ => (
+      least.0 + rng.below(1 + rng.below(most.0 - least.0)),
+      least.1 + rng.below(1 + rng.below(most.1 - least.1)),
+    ),
+  )
 }
 
 // Expects all of an element to be in a window of this size, with nothing over it.
@@ -234,6 +237,7 @@ pub fn expect_four_splits_drawn(tab: BrowserTab) {
     has_tag = [-9.0, -8.0, 8.0, 9.0].any(down => {
       color_seen(tab, camera, Point { x: tag.x, y: tag.y + down }) == 0xb81d18
     })
+
     expect has_tag == will_split
   }
 }

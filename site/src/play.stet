@@ -32,7 +32,7 @@ task keep_first_seed {
 // Whether the first seed stands in for a save that can't be read.
 pub live has_lost_save = @saved.is_unreadable and @saved.found is none
 
-// Whether a reload would lose something.
+// This is true from a save that fails until one succeeds.
 pub live has_unsaved_changes = @saved.has_failed or sound.is_unsaved
 
 pub live game = @saved.value
