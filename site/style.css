@@ -2,6 +2,8 @@
 
 @palette { color: #86307f; gray: warm }
 
+/* This sheet has the page's parts, then its dialogs, and last its three layouts. */
+
 /* The page is a picture book, so it's always on paper. */
 :root {
   color-scheme: light;
@@ -15,18 +17,8 @@
 
 body { background: var(--paper) }
 
-.game {
-  display: grid;
-  grid-template: "masthead panel" auto "stage panel" minmax(0, 1fr) "advice panel" auto / minmax(0, 1fr) 23rem;
-  gap: 0.75rem 1.25rem;
-  /* The page never scrolls in this layout, so a warning is always in the window. */
-  height: 100dvh;
-  max-width: 110rem;
-  margin: 0 auto;
-  padding: 1rem 1.25rem;
-}
-
 /* The frame. */
+.game { margin: 0 auto }
 .masthead {
   grid-area: masthead;
   display: flex;
@@ -75,7 +67,6 @@ body { background: var(--paper) }
   min-height: 0;
   margin: -4px;
   padding: 4px;
-  overflow-y: auto;
 }
 
 /* The panel. */
@@ -226,21 +217,16 @@ body { background: var(--paper) }
 .forecast .sky-shower { background: #c9e0ee }
 .forecast .sky-downpour { background: #3d5478; color: #fff }
 
-/* Grandpa's advice, and the storyteller. */
+/* Grandpa's advice, and the storyteller. Each layout gives this its size. */
 .speech {
   grid-area: advice;
-  display: flex;
-  align-items: center;
-  gap: 0.8rem;
-  min-height: 3.6rem;
   margin: 0;
-  padding: 0.3rem 1rem;
   border: 1px solid var(--rule);
   border-radius: 16px;
   background: var(--leaflet);
-  font: 1.1rem/1.25 var(--font-heading);
+  font-family: var(--font-heading);
 }
-.speech strong { flex: none; color: var(--primary-text) }
+.speech strong { color: var(--primary-text) }
 .speech span { font-style: italic }
 .speech.alarming { border-color: #b81d18; background: #ffe9e2 }
 
@@ -356,8 +342,33 @@ body { background: var(--paper) }
   .entries p, .award { margin-top: 0.2em }
 }
 
-/* A narrow window and a short one both get smaller controls, with the chores before the bars. */
-@media (max-width: 56rem), (280px <= height <= 40rem) and (min-aspect-ratio: 3/2) {
+/* The layouts. Every window gets one of three, and the last line here that fits it decides which.
+
+   desktop   Grandpa is below the picture, and the panel scrolls beside them.
+   column    Everything is in one column, and the page scrolls. This suits an upright phone.
+   sideways  The picture has the whole height, and all else is beside it.
+
+   The controls have their full size, unless the line also says compact, or compact and small.
+
+   CSS can't name a media query, so these lines name the root instead. Each @container block below
+   applies when the root has its name. The `(min-width: 0)` that it needs is always true. */
+:root { container: desktop / inline-size }
+
+@media (max-width: 56rem) {
+  /* What's scrolled into view has to clear a warning that's stuck to the top of the window. */
+  :root { container-name: column compact; scroll-padding-top: 6rem }
+}
+
+@media (max-width: 24rem), (max-width: 56rem) and (max-height: 47rem) {
+  :root { container-name: column compact small }
+}
+
+@media (min-width: 568px) and (280px <= height <= 40rem) and (min-aspect-ratio: 3/2) {
+  :root { container-name: sideways compact small }
+}
+
+/* Compact controls have the chores and the day's button before the bars. */
+@container compact (min-width: 0) {
   .masthead { flex-direction: column; align-items: stretch }
   .masthead hgroup {
     display: flex;
@@ -369,7 +380,6 @@ body { background: var(--paper) }
   .masthead hgroup p { margin: 0; font-size: 0.8rem }
   .forecast { grid-template-columns: repeat(6, minmax(0, 1fr)); gap: 0.2rem }
   .forecast li { font-size: 0.68rem }
-  .speech { display: block; min-height: 4.3rem; padding: 0.4rem 0.7rem; font-size: 0.92rem }
   .speech strong { margin-inline-end: 0.5rem }
   .panel { gap: 0.5rem }
   .figures { padding-block: 0 }
@@ -383,40 +393,14 @@ body { background: var(--paper) }
   .bars { height: 3.75rem }
 }
 
-/* On a narrow screen everything is in one column. */
-@media (max-width: 56rem) {
-  .game {
-    display: flex;
-    flex-direction: column;
-    gap: 0.5rem;
-    height: auto;
-    max-width: 40rem;
-    padding: 0.6rem;
-  }
-  /* The picture gives up its room to all the rest, from the title down to the day's button. */
-  .picture { --rest: 30rem; height: min(88vw, 28rem, max(14rem, 100svh - var(--rest))) }
-  /* Grandpa always has room for his longest line, or a button could move to where a chore was. */
-  .speech { align-content: center; min-height: 5.5rem; font-size: min(0.92rem, 3.4vw) }
-  /* The ring and the bars can be scrolled out of sight, so a warning stays in the window. */
-  .speech.alarming { position: sticky; inset-block: 0.25rem; z-index: 2 }
-  html { scroll-padding-top: 6rem }
-  .panel { overflow: visible }
-  /* The call for a helper stays within reach. The day's button would lie over the chores. */
-  .game:not(.summer) .pace { position: sticky; bottom: 0.5rem; z-index: 1 }
-}
-
-/* A small phone, whichever way it's held, gets smaller controls still. */
-@media (max-width: 24rem), (max-width: 56rem) and (max-height: 47rem),
-  (min-width: 568px) and (280px <= height <= 40rem) and (min-aspect-ratio: 3/2) {
-  .game { gap: 0.3rem; padding: 0.375rem }
+/* Small controls are the compact ones, made smaller still. */
+@container small (min-width: 0) {
   .masthead { gap: 0.2rem }
   .masthead h1 { font-size: 0.95rem }
   .masthead hgroup p { font-size: 0.75rem; line-height: 1.2 }
   .forecast li { gap: 0; padding: 0.1rem 0 }
   .forecast svg { width: 1rem; height: 1rem }
-  .picture { --rest: 23.5rem }
   .save-notice { padding: 0.15rem 0.6rem; font-size: 0.8rem }
-  .speech { padding: 0.2rem 0.6rem; font-size: 0.8rem; line-height: 1.2 }
   .summer .figures { display: flex; justify-content: space-between; padding-inline: 0.5rem }
   .summer .figures div { display: flex; align-items: baseline; gap: 0.25rem; white-space: nowrap }
   .summer .figures dt { font-size: 0.75rem }
@@ -429,9 +413,68 @@ body { background: var(--paper) }
   .chores small { font-size: 0.68rem }
 }
 
-/* In a short, wide window, as on a sideways phone, the picture has the whole height and only the
-   panel scrolls. Grandpa is below the chores, so that a longer line doesn't move them. */
-@media (min-width: 568px) and (280px <= height <= 40rem) and (min-aspect-ratio: 3/2) {
+/* The page never scrolls in this layout, so a warning is always in the window. */
+@container desktop (min-width: 0) {
+  .game {
+    display: grid;
+    grid-template:
+      "masthead panel" auto
+      "stage panel" minmax(0, 1fr)
+      "advice panel" auto
+      / minmax(0, 1fr) 23rem;
+    gap: 0.75rem 1.25rem;
+    height: 100dvh;
+    max-width: 110rem;
+    padding: 1rem 1.25rem;
+  }
+  .speech {
+    display: flex;
+    align-items: center;
+    gap: 0.8rem;
+    min-height: 3.6rem;
+    padding: 0.3rem 1rem;
+    font-size: 1.1rem;
+    line-height: 1.25;
+  }
+  .speech strong { flex: none }
+  .panel { overflow-y: auto }
+}
+
+@container column (min-width: 0) {
+  .game { display: flex; flex-direction: column; gap: 0.5rem; max-width: 40rem; padding: 0.6rem }
+
+  /* The picture gives up its room to all else that has to be seen without scrolling. --rest is the
+     sum of those heights in rem, with a little to spare. Add it up again if one of them changes.
+
+              masthead  Grandpa  figures  chores  buttons  gaps and padding  --rest
+     compact    5.55      5.5     2.75     8.95      3           3.7          30
+     small      4.1       5.5     1.2      7.35      2.5         2.65         23.5 */
+  .picture { --rest: 30rem; height: min(88vw, 28rem, max(14rem, 100svh - var(--rest))) }
+
+  /* Grandpa always has room for his longest line, or a button could move to where a chore was. */
+  .speech {
+    align-content: center;
+    min-height: 5.5rem;
+    padding: 0.4rem 0.7rem;
+    font-size: min(0.92rem, 3.4vw);
+    line-height: 1.25;
+  }
+
+  /* The ring and the bars can be scrolled out of sight, so a warning stays in the window. */
+  .speech.alarming { position: sticky; inset-block: 0.25rem; z-index: 2 }
+
+  /* The call for a helper stays within reach. The day's button would lie over the chores. */
+  .game:not(.summer) .pace { position: sticky; bottom: 0.5rem; z-index: 1 }
+
+  @container small (min-width: 0) {
+    .game { gap: 0.3rem; padding: 0.375rem }
+    .picture { --rest: 23.5rem }
+    .speech { padding: 0.2rem 0.6rem; font-size: 0.8rem; line-height: 1.2 }
+  }
+}
+
+/* Only the panel scrolls. Grandpa is below the chores, so that a longer line doesn't move them. */
+@container sideways (min-width: 0) {
   .game {
     position: relative;
     display: grid;
@@ -443,12 +486,10 @@ body { background: var(--paper) }
     gap: 0.3rem 0.5rem;
     height: 100dvh;
     max-width: 110rem;
+    padding: 0.375rem;
   }
-  .picture { height: auto }
-  .speech { align-content: start; min-height: 3.4rem }
-  .speech.alarming { position: static }
+  .speech { min-height: 3.4rem; padding: 0.2rem 0.6rem; font-size: 0.8rem; line-height: 1.2 }
   .panel { margin-block: 0; padding-block: 0; overflow-y: auto }
-  .game:not(.summer) .pace { position: static }
   .morning { order: -2 }
   .skin { padding: 0.3rem 0.6rem }
   .closeup { font-size: 0.85rem }
