@@ -63,6 +63,11 @@ pub fn Plot.json(self) -> Text {
     """
 }
 
+// A saved harvest of a turnip that Grandpa can pull up alone.
+pub fn with_rope(plot: Plot, helpers: Int) -> Text {
+  plot.json().replace(`"rope":null`, "\"rope\":\{\"weight\":30,\"grip\":26,\"helpers\":{helpers}}")
+}
+
 // The first morning of a summer that has the same week six times over, and leaves that get greedier
 // from left to right. The rivals' figures in it are known.
 pub fn plain_summer(years: List<(Int, Int, Int)> = [], suppleness: Int = 0) -> Game {

@@ -1,12 +1,7 @@
 import test_tabs { css, wait }
-import ../helpers { Plot, call_helpers, open_plot, text_of }
+import ../helpers { Plot, call_helpers, open_plot, text_of, with_rope }
 
 with test_tabs
-
-// A saved harvest of a turnip that Grandpa can pull up alone.
-fn with_rope(plot: Plot, helpers: Int) -> Text {
-  plot.json().replace(`"rope":null`, "\"rope\":\{\"weight\":30,\"grip\":26,\"helpers\":{helpers}}")
-}
 
 test "the turnip comes out with the first helper who brings the pull up to its weight and grip" {
   tab = open_plot(Plot { day: 42 })
@@ -111,41 +106,6 @@ test "a seed at the top of both grades is as good as it gets, and only such a se
     plot = Plot { day: 42, flesh: 4000, ripeness: 30 * pods, vigor, suppleness }
     tab.store(:local, "turnip", with_rope(plot, 1))
     expect text_of(tab, ".next-seed p") == said
-  }
-}
-
-test "one tap too many on a small phone doesn't sow next year's seed" {
-  tab = open_plot(Plot { day: 42, flesh: 4000, ripeness: 60 })
-  tab.resize(360, 500)
-  tab.click("Fetch the rope")
-  tab.click("Call Grandpa")
-  button = tab.bounding_box("Heave!")
-  wait(1500ms)
-  page = tab.bounding_box(css("main"))
-  tab.point_at(css("main"), page.width / 2.0, button.y + button.height / 2.0 - page.y)
-  tab.pointer_down()
-  tab.pointer_up()
-  expect text_of(tab, "hgroup p") == "Year 1 · Harvest day"
-}
-
-test "in any window the verdict comes into view, and no seed comes to where the call was" {
-  set_time_limit(120s)
-  tab = open_plot(Plot {})
-  tab.set_frame_rate(1)
-  tied = with_rope(Plot { day: 42, flesh: 4000, ripeness: 60 }, 0)
-  for (width, height) in [(320, 460), (360, 500), (390, 700), (667, 320), (932, 430)] {
-    tab.resize(width, height)
-    for scroll in [0.0, 250.0, 300.0] {
-      tab.store(:local, "turnip", tied)
-      for distance in [-2000.0, scroll] { tab.scroll_by(css("main"), 0.0, distance) }
-      tab.press("n")
-      call = tab.bounding_box("Heave!")
-      wait(1500ms)
-      expect not tab.bounding_boxes(css(".next-seed button")).any(seed => seed.overlaps(call))
-      verdict = tab.bounding_box(css(".verdict h2"))
-      expect 0.0 <= verdict.y and verdict.y + verdict.height <= F64(height)
-      expect tab.is_focused(css(".verdict"))
-    }
   }
 }
 

@@ -135,7 +135,7 @@ test "a small sideways phone has all four turnips, and a way back to the garden"
 }
 
 // The edges are the smallest windows, and those on each side of where the styles change.
-test "so has a window of any size" with test_tabs {
+test "a window of any size has all four turnips, and a way back to the garden" with test_tabs {
   set_time_limit(120s)
   (tab, lineup) = open_row(each(false, true))
   edges: List<(Int, Int)> = [

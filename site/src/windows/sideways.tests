@@ -1,6 +1,6 @@
 // Windows that are short and wide, as a phone's is when it's held sideways.
 import test_tabs { BrowserTab, css, role, wait }
-import ./helpers {
+import ../helpers {
   Plot, draw_windows, expect_four_splits_drawn, expect_in_plain_view, idle_until, open_game,
   open_on_longest_line, open_plot, text_of,
 }
@@ -31,15 +31,22 @@ test "on a sideways phone, the ring can be watched as it answers a chore" {
   expect text_of(tab, ".chores-left") == "0 left today"
 }
 
+test "a laptop's window that's zoomed to 640 by 360 has Grandpa's warning in it" {
+  tab = open_plot(Plot { stretches: [(5, 400)] })
+  tab.resize(640, 360)
+  warning = tab.bounding_box(css(".speech.alarming"))
+  expect warning.y + warning.height <= 360.0
+}
+
 // These are at the edges of the rule, and on each side of where the styles change.
-const edge_windows: List<(Int, Int)> = [
+const wide_edges: List<(Int, Int)> = [
   (568, 280), (568, 378), (640, 320), (640, 426), (896, 320), (896, 597), (897, 280), (897, 598),
   (960, 640), (962, 641), (1280, 500), (1280, 800), (2560, 280), (2560, 320),
 ]
 
 fn wide_windows() -> List<(Int, Int)> {
   drawn = draw_windows(6, (568, 280), (1400, 500))
-  edge_windows + drawn.map(((width, height)) => (width, min(height, width * 2 / 3)))
+  wide_edges + drawn.map(((width, height)) => (width, min(height, width * 2 / 3)))
 }
 
 test "in any wide window, the strain and the forecast stay in view however it's scrolled" {
