@@ -1,7 +1,5 @@
-import test_tabs { BrowserTab, css, wait }
-import ../helpers {
-  Plot, expect_in_plain_view, idle_until, open_game, open_on_longest_line, open_plot, text_of,
-}
+import test_tabs { css, wait }
+import ../helpers { Plot, open_plot, text_of }
 
 with test_tabs
 
@@ -78,22 +76,4 @@ test "no chores are left once the summer is over" {
   tab = open_plot(Plot { day: 41 })
   tab.click("Next day")
   expect text_of(tab, ".chores-left") == "0 left today"
-}
-
-fn expect_chores_clear_on_phone(tab: BrowserTab) {
-  tab.resize(390, 760)
-  chores = tab.bounding_boxes(css(".chore"))
-  pace = tab.bounding_box(css(".pace"))
-  expect chores.size == 6 and tab.bounding_box(css("main")).y == 0.0
-  expect chores.all(chore => 0.0 <= chore.y and chore.y + chore.height <= pace.y)
-  expect not tab.overflows_horizontally(css("html"))
-  for button in ["#onward", ".grandma"] { expect_in_plain_view(tab, css(button), 390, 760) }
-}
-
-test "at 390 by 760, all six chores are in the window and clear of the day's button" {
-  expect_chores_clear_on_phone(open_game(idle_until(each(1, 29))))
-}
-
-test "they're clear of it under Grandpa's longest line too" {
-  expect_chores_clear_on_phone(open_on_longest_line())
 }

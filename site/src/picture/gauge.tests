@@ -1,7 +1,7 @@
 // The ring and its tags, read back from the page's canvas.
 import math { tau }
 import test_tabs { BrowserTab, css, wait }
-import ../helpers { Plot, color_on_stage, open_plot }
+import ../helpers { Plot, color_on_stage, open_plot, sideways_phones }
 
 with test_tabs
 
@@ -72,7 +72,7 @@ test "a sideways phone has all twelve gauges, and both necks' tags" {
   set_time_limit(120s)
   tab = open_plot(Plot { stretches: [(0, 400), (11, 400)] })
   tab.set_frame_rate(2)
-  for (width, height) in [(640, 320), (667, 331), (844, 340), (932, 370)] {
+  for (width, height) in sideways_phones {
     tab.resize(width, height, pixel_ratio: 2.0)
     wait(1s)
     expect ring_at(tab, 25) == "rggggggggggr" and tagged(tab, warning_plate) == [0, 11]

@@ -2,12 +2,10 @@
 import test_tabs { BrowserTab, css, role, wait }
 import ../helpers {
   Plot, draw_windows, expect_four_splits_drawn, expect_in_plain_view, idle_until, open_game,
-  open_on_longest_line, open_plot, text_of,
+  open_on_longest_line, open_plot, sideways_phones, text_of,
 }
 
 with test_tabs
-
-const phones = [(568, 280), (640, 320), (667, 331), (844, 340), (932, 370)]
 
 // The camera's tests keep the ring and its tags inside the canvas.
 fn expect_strain_in_view(tab: BrowserTab, width: Int, height: Int) {
@@ -18,7 +16,7 @@ fn expect_strain_in_view(tab: BrowserTab, width: Int, height: Int) {
 
 test "on a sideways phone, the ring can be watched as it answers a chore" {
   set_time_limit(120s)
-  (width, height) = each(phones)
+  (width, height) = each(sideways_phones)
   tab = open_plot(Plot { stretches: [(0, 400), (11, 400)] })
   tab.resize(width, height)
   expect text_of(tab, "#onward") == "Let it split" and tab.is_visible(css(".speech.alarming"))
@@ -111,7 +109,7 @@ test "in the smallest wide windows, each control can be brought fully into view"
 
 test "on a sideways phone, the harvest can be played through to next year" {
   set_time_limit(120s)
-  (width, height) = each(phones)
+  (width, height) = each(sideways_phones)
   tab = open_plot(Plot { day: 41, flesh: 6000, ripeness: 60 })
   tab.set_frame_rate(1)
   tab.resize(width, height)
@@ -129,7 +127,7 @@ test "on a sideways phone, the harvest can be played through to next year" {
 }
 
 test "on a sideways phone, the message that a move wasn't saved doesn't cover the strain" {
-  (width, height) = each(phones)
+  (width, height) = each(sideways_phones)
   tab = open_plot(Plot { stretches: [(5, 400), (6, 400)] })
   tab.resize(width, height)
   tab.set_storage_full(true)

@@ -35,6 +35,11 @@ fn expect_morning_in_view(tab: BrowserTab, width: Int, height: Int) {
     expect_in_plain_view(tab, css(part), width, height)
   }
 
+  pace = tab.bounding_box(css(".pace"))
+  for chore in tab.bounding_boxes(css(".chore")) {
+    expect 0.0 <= chore.y and chore.y + chore.height <= pace.y
+  }
+
   // Nothing has been cut off or squeezed away to make it fit.
   expect not tab.overflows_horizontally(css("html, .figures, .chores, .chore"))
   expect tab.bounding_box(css("canvas")).height >= 250.0
@@ -42,13 +47,14 @@ fn expect_morning_in_view(tab: BrowserTab, width: Int, height: Int) {
 
 test "an upright phone has the ring, Grandpa, the chores and both buttons without scrolling" {
   set_time_limit(120s)
-  tab = match each(0..3) {
+  tab = match each(0..4) {
     0 => open_game(idle_until(1))
     1 => open_game(idle_until(28))
+    2 => open_game(idle_until(29))
     else => open_on_longest_line()
   }
 
-  for (width, height) in [(360, 640), (375, 667), (390, 664), (600, 700)] {
+  for (width, height) in [(360, 640), (375, 667), (390, 664), (390, 760), (600, 700)] {
     expect_morning_in_view(tab, width, height)
   }
 }
