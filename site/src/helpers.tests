@@ -198,7 +198,9 @@ pub fn color_on_stage(tab: BrowserTab, x: F64, y: F64) -> (Int, Int, Int) {
   (color.r, color.g, color.b)
 }
 
-pub const sideways_phones = [(568, 280), (640, 320), (667, 331), (844, 340), (932, 370)]
+pub const sideways_phones: List<(Int, Int)> = [
+  (568, 280), (640, 320), (667, 331), (844, 340), (932, 370),
+]
 
 // Windows of all sizes from the least to the most, with more of the small ones. As a test's
 // parameters they'd need a new tab each, which is too slow.

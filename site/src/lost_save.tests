@@ -1,3 +1,4 @@
+// What the page does with a save that can't be read.
 import test_tabs { BrowserTab, css, open_blank_tab, open_tab, wait }
 import ./helpers { Plot, expect_in_plain_view, open_plot, text_of }
 
@@ -38,25 +39,27 @@ test "a first visit and a readable save get no notice" {
 test "whatever is wrong with a save, the notice and the save both stay until a move is made" {
   set_time_limit(120s)
   whole = Plot { years: [(612, 2, 12)] }.json()
-  saves: List<Text> = ["", "null", "\{}", whole[..whole.size / 2], Plot { flesh: 900_000 }.json()]
-  moves: List<List<Text>> = [
-    ["Next day"],
-    ["Shade left"],
-    ["Thin its leaf"],
-    ["Harvest early", "Fetch the rope"],
-    ["Heap right", "Undo"],
+  against_the_rules = Plot { flesh: 900_000 }.json()
+  cases: List<(Text, List<Text>)> = [
+    ("", ["Next day"]),
+    ("null", ["Shade left"]),
+    ("\{}", ["Thin its leaf"]),
+    (whole[..whole.size / 2], ["Harvest early", "Fetch the rope"]),
+    (against_the_rules, ["Heap right", "Undo"]),
+    (against_the_rules, ["Next day"]),
   ]
 
-  at = each(0..5)
-  tab = open_on_save(saves[at])
+  (save, move) = each(cases)
+  tab = open_on_save(save)
+  expect text_of(tab, ".date") == "Day 1 of 42"
   idle_clicks = ["Sound", "Almanac", "Back to the garden", "Harvest early", "Keep growing"]
   for label in idle_clicks { tab.click(label) }
   tab.click(css(".bar:nth-of-type(5)"))
   tab.press("u")
   wait(2s)
-  expect tab.stored(:local, "turnip") == saves[at] and tab.is_visible(notice)
-  for label in moves[at] { tab.click(label) }
-  expect tab.stored(:local, "turnip.unread") == saves[at] and not tab.is_visible(notice)
+  expect tab.stored(:local, "turnip") == save and tab.is_visible(notice)
+  for label in move { tab.click(label) }
+  expect tab.stored(:local, "turnip.unread") == save and not tab.is_visible(notice)
 }
 
 test "a garden whose save goes bad while it's open plays on, and isn't called a new seed" {

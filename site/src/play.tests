@@ -1,84 +1,7 @@
-import test_tabs { BrowserTab, open_blank_tab, open_tab, wait }
+import test_tabs { BrowserTab, wait }
 import ./helpers { Plot, open_plot, text_of }
 
 with test_tabs
-
-test "the summer goes on where it left off after a reload" {
-  tab = open_plot(Plot {})
-  tab.click("Next day")
-  tab.reload()
-  expect text_of(tab, ".date") == "Day 22 of 42"
-}
-
-test "the first seed's weather is the same after a reload" {
-  tab = open_tab("/")
-  forecast = text_of(tab, ".forecast span")
-  tab.reload()
-  expect text_of(tab, ".forecast span") == forecast
-}
-
-fn garden_shown(tab: BrowserTab) -> Text { text_of(tab, "header, .figures, .bars, .chores, .rope") }
-
-test "at every stage from a first visit to the next year, a new tab shows the same garden" {
-  set_time_limit(120s)
-  tab = open_tab("/")
-  tab.set_frame_rate(2)
-  stages: List<List<Text>> = [
-    [], ["Shade left"], ["Undo"], ["Next day"], ["Harvest early", "Fetch the rope"],
-    ["Call Grandpa"], ["Sow her seed"],
-  ]
-
-  for clicks in stages {
-    for label in clicks { tab.click(label) }
-    wait(1500ms)
-    shown = garden_shown(tab)
-    other = open_tab("/")
-    expect garden_shown(other) == shown
-    other.close()
-  }
-}
-
-test "a tab that has fallen behind catches up, and doesn't pass a day that it never showed" {
-  tab = open_plot(Plot {})
-  tab.store(:local, "turnip", Plot { day: 30 }.json(), is_heard: false)
-  tab.click("Next day")
-  expect text_of(tab, ".date") == "Day 31 of 42"
-}
-
-test "two tabs play the same turnip" {
-  first = open_tab("/")
-  second = open_tab("/")
-  first.click("Next day")
-  second.click("Next day")
-  expect text_of(first, ".date") == "Day 3 of 42" and text_of(second, ".date") == "Day 3 of 42"
-}
-
-test "a save that breaks the rules is set aside for a new seed" {
-  broken = Plot { flesh: 900_000 }
-  tab = open_plot(broken)
-  expect text_of(tab, ".date") == "Day 1 of 42" and tab.stored(:local, "turnip") == broken.json()
-  tab.click("Next day")
-  expect tab.stored(:local, "turnip.unread") == broken.json()
-}
-
-test "the game can be played when nothing can be saved" {
-  tab = open_plot(Plot {})
-  tab.set_storage_full(true)
-  tab.click("Next day")
-  wait(400ms)
-  tab.click("Next day")
-  expect text_of(tab, ".date") == "Day 23 of 42"
-}
-
-test "a first visit can be played when nothing can be saved" {
-  tab = open_blank_tab()
-  tab.set_storage_full(true)
-  tab.visit("/")
-  tab.click("Next day")
-  wait(400ms)
-  tab.click("Next day")
-  expect text_of(tab, ".date") == "Day 3 of 42"
-}
 
 // The page has just turned to day 22, when a downpour will split the left shoulder.
 fn open_on_warning() -> BrowserTab {

@@ -4,7 +4,7 @@ import random
 import test_tabs { BrowserTab, css, open_blank_tab, open_tab, wait }
 import ./helpers {
   Plot, draw_windows, expect_four_splits_drawn, expect_in_plain_view, idle_until, open_game,
-  open_on_longest_line, open_plot, pulled_up, text_of,
+  open_on_longest_line, open_plot, pulled_up, sideways_phones, text_of,
 }
 import ./rules/game { Game }
 
@@ -37,7 +37,7 @@ test "the message stays from a save that fails until one succeeds, and play goes
 
 test "the message leaves the ring, Grandpa's warning and both buttons in view" {
   set_time_limit(120s)
-  (width, height) = each((1280, 800), (360, 640), (568, 280))
+  (width, height) = each(sideways_phones + [(1280, 800), (360, 640)])
   tab = open_game(idle_until(27))
   tab.resize(width, height, pixel_ratio: 2.0)
   tab.set_storage_full(true)
@@ -47,6 +47,7 @@ test "the message leaves the ring, Grandpa's warning and both buttons in view" {
   expect_message_in_view(tab, width, height)
   for part in ["canvas", ".speech.alarming", "#onward", ".grandma"] {
     expect_in_plain_view(tab, css(part), width, height)
+    expect not tab.bounding_box(css(part)).overlaps(tab.bounding_box(css("[role=alert]")))
   }
 
   expect_four_splits_drawn(tab)
@@ -106,11 +107,24 @@ test "each move of a harvest brings the message, until the next is saved" {
   }
 }
 
-test "a first seed that can't be saved brings the message" {
+test "the game can be played when nothing can be saved" {
+  tab = open_plot(Plot {})
+  tab.set_storage_full(true)
+  tab.click("Next day")
+  wait(400ms)
+  tab.click("Next day")
+  expect text_of(tab, ".date") == "Day 23 of 42"
+}
+
+test "a first seed that can't be saved brings the message, and can be played" {
   tab = open_blank_tab()
   tab.set_storage_full(true)
   tab.visit("/")
   expect tab.is_visible(message)
+  tab.click("Next day")
+  wait(400ms)
+  tab.click("Next day")
+  expect text_of(tab, ".date") == "Day 3 of 42"
 }
 
 test "a sound setting that wasn't saved is saved with the next move" {

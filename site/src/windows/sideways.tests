@@ -1,5 +1,5 @@
 // Windows that are short and wide, as a phone's is when it's held sideways.
-import test_tabs { BrowserTab, css, role, wait }
+import test_tabs { BrowserTab, css, wait }
 import ../helpers {
   Plot, draw_windows, expect_four_splits_drawn, expect_in_plain_view, idle_until, open_game,
   open_on_longest_line, open_plot, sideways_phones, text_of,
@@ -124,14 +124,4 @@ test "on a sideways phone, the harvest can be played through to next year" {
   tab.click("Sow for suppleness: more stretch")
   expect text_of(tab, "hgroup p") == "Year 2 · Day 1 of 42"
   expect_strain_in_view(tab, width, height)
-}
-
-test "on a sideways phone, the message that a move wasn't saved doesn't cover the strain" {
-  (width, height) = each(sideways_phones)
-  tab = open_plot(Plot { stretches: [(5, 400), (6, 400)] })
-  tab.resize(width, height)
-  tab.set_storage_full(true)
-  tab.press("z")
-  message = tab.bounding_box(role(:alert))
-  expect not tab.bounding_boxes(css("canvas, .speech, #onward")).any(part => part.overlaps(message))
 }
