@@ -1,6 +1,7 @@
 import json
 import test_tabs { open_tab, wait }
-import ./helpers { Plot, open_game, plain_summer, text_of }
+import ./helpers/page { open_game, text_of }
+import ./helpers/plots { Plot, plain_summer }
 import ./rules/game { Game }
 
 fn said(plot: Plot, has_time: Bool = true) -> Text {

@@ -1,9 +1,10 @@
 import json
 import test_tabs { css, open_tab, wait }
+import ./helpers/gardeners { idle_until, pulled_up }
+import ./helpers/page { call_helpers, open_plot, open_save, text_of }
+import ./helpers/plots { Plot }
+import ./helpers/windows { expect_in_plain_view }
 import ./rules/game { Game }
-import ./helpers {
-  Plot, call_helpers, expect_in_plain_view, idle_until, open_plot, open_save, pulled_up, text_of,
-}
 
 with test_tabs
 

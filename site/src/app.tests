@@ -1,5 +1,6 @@
 import test_tabs { css, open_tab, wait }
-import ./helpers { Plot, open_plot }
+import ./helpers/page { open_plot }
+import ./helpers/plots { Plot }
 
 with test_tabs
 

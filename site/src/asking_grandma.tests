@@ -1,7 +1,9 @@
 // Asking Grandma to mind the garden.
 import json
 import test_tabs { BrowserTab, css, wait }
-import ./helpers { Plot, idle_until, like_vera_until, open_game, open_plot, plain_summer, text_of }
+import ./helpers/gardeners { idle_until, like_vera_until }
+import ./helpers/page { open_game, open_plot, text_of }
+import ./helpers/plots { Plot, plain_summer }
 
 with test_tabs
 

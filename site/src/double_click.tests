@@ -1,6 +1,8 @@
 import json
 import test_tabs { BrowserTab, css, open_blank_tab, open_tab, wait }
-import ./helpers { Plot, on_canvas, open_plot, text_of }
+import ./helpers/page { open_plot, text_of }
+import ./helpers/pixels { on_canvas }
+import ./helpers/plots { Plot }
 import ./rules/game { Game }
 
 with test_tabs

@@ -1,8 +1,8 @@
 import test_tabs { BrowserTab, css, wait }
+import ./helpers/gardeners { idle_until, like_the_colonel, pulled_up }
+import ./helpers/page { call_helpers, open_game, text_of }
+import ./helpers/windows { expect_in_plain_view }
 import ./rules/game { Game }
-import ./helpers {
-  call_helpers, expect_in_plain_view, idle_until, like_the_colonel, open_game, pulled_up, text_of,
-}
 
 with test_tabs
 

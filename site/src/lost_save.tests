@@ -1,6 +1,8 @@
 // What the page does with a save that can't be read.
 import test_tabs { BrowserTab, css, open_blank_tab, open_tab, wait }
-import ./helpers { Plot, expect_in_plain_view, open_plot, text_of }
+import ./helpers/page { open_plot, text_of }
+import ./helpers/plots { Plot }
+import ./helpers/windows { expect_in_plain_view }
 
 with test_tabs
 

@@ -1,7 +1,8 @@
 // A game that's saved, and the tabs that share it. A save that fails is in unsaved.tests, and one
 // that can't be read is in lost_save.tests.
 import test_tabs { BrowserTab, open_tab, wait }
-import ./helpers { Plot, open_plot, text_of }
+import ./helpers/page { open_plot, text_of }
+import ./helpers/plots { Plot }
 
 with test_tabs
 

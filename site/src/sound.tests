@@ -1,5 +1,7 @@
 import test_tabs { css, wait }
-import ./helpers { Plot, follow_list, idle_until, open_game, open_plot, plain_summer, text_of }
+import ./helpers/gardeners { follow_list, idle_until }
+import ./helpers/page { open_game, open_plot, text_of }
+import ./helpers/plots { Plot, plain_summer }
 
 with test_tabs, Speaker = Ear {}
 

@@ -1,5 +1,7 @@
 import test_tabs { BrowserTab, css, wait }
-import ./helpers { Plot, color_on_stage, on_canvas, open_plot, text_of }
+import ./helpers/page { open_plot, text_of }
+import ./helpers/pixels { color_on_stage, on_canvas }
+import ./helpers/plots { Plot }
 
 with test_tabs
 

@@ -2,10 +2,11 @@
 import json
 import random
 import test_tabs { BrowserTab, css, open_blank_tab, open_tab, wait }
-import ./helpers {
-  Plot, draw_windows, expect_four_splits_drawn, expect_in_plain_view, idle_until, open_game,
-  open_on_longest_line, open_plot, pulled_up, sideways_phones, text_of,
-}
+import ./helpers/gardeners { idle_until, pulled_up }
+import ./helpers/page { open_game, open_on_longest_line, open_plot, text_of }
+import ./helpers/pixels { expect_four_splits_drawn }
+import ./helpers/plots { Plot }
+import ./helpers/windows { draw_windows, expect_in_plain_view, sideways_phones }
 import ./rules/game { Game }
 
 with test_tabs

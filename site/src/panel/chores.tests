@@ -1,5 +1,6 @@
 import test_tabs { css, wait }
-import ../helpers { Plot, open_plot, text_of }
+import ../helpers/page { open_plot, text_of }
+import ../helpers/plots { Plot }
 
 with test_tabs
 

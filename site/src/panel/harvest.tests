@@ -1,5 +1,6 @@
 import test_tabs { css, wait }
-import ../helpers { Plot, call_helpers, open_plot, text_of, with_rope }
+import ../helpers/page { call_helpers, open_plot, text_of }
+import ../helpers/plots { Plot, with_rope }
 
 with test_tabs
 

@@ -1,5 +1,7 @@
-import test_tabs { wait }
-import ../helpers { Plot, idle_until, open_game, open_plot, text_of }
+import test_tabs
+import ../helpers/gardeners { idle_until }
+import ../helpers/page { open_game, open_plot, text_of }
+import ../helpers/plots { Plot }
 
 with test_tabs
 

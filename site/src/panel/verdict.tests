@@ -1,6 +1,7 @@
 import json
 import test_tabs { BrowserTab }
-import ../helpers { idle_until, like_the_colonel, open_game, open_save, pulled_up, text_of }
+import ../helpers/gardeners { idle_until, like_the_colonel, pulled_up }
+import ../helpers/page { open_game, open_save, text_of }
 
 with test_tabs
 

@@ -1,7 +1,10 @@
 // The ring and its tags, read back from the page's canvas.
 import math { tau }
 import test_tabs { BrowserTab, css, wait }
-import ../helpers { Plot, color_on_stage, open_plot, sideways_phones }
+import ../helpers/page { open_plot }
+import ../helpers/pixels { color_on_stage }
+import ../helpers/plots { Plot }
+import ../helpers/windows { sideways_phones }
 
 with test_tabs
 

@@ -1,9 +1,10 @@
 import json
 import test_tabs { BrowserTab, css, wait }
 import ./bulb { angle_of }
-import ../helpers {
-  Plot, draw_windows, expect_in_plain_view, idle_until, open_game, pulled_up, text_of,
-}
+import ../helpers/gardeners { idle_until, pulled_up }
+import ../helpers/page { open_game, text_of }
+import ../helpers/plots { Plot }
+import ../helpers/windows { draw_windows, expect_in_plain_view }
 import ../rules/game { Game }
 
 test "any four turnips are drawn at one scale, each within its quarter" (

@@ -1,6 +1,7 @@
 import json
 import ./chore { Chore }
-import ../helpers { Plot, idle_until, like_vera_until, plain_summer }
+import ../helpers/gardeners { idle_until, like_vera_until }
+import ../helpers/plots { Plot, plain_summer }
 
 fn game_in(plot: Plot) -> Game { json.decode<Game>(plot.json()) }
 

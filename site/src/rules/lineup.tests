@@ -1,6 +1,6 @@
 import ./game { Game }
 import ./prize { Prize }
-import ../helpers { idle_until, like_the_colonel, pulled_up }
+import ../helpers/gardeners { idle_until, like_the_colonel, pulled_up }
 
 // Each list has the player, Ivan, Vera and the Colonel.
 fn Lineup.scores(self) -> List<Int> { @entries.map(entry => Int(entry.card.score())) }

@@ -1,6 +1,7 @@
 import json
 import ./game { Game }
-import ../helpers { Plot, follow_list, plain_summer }
+import ../helpers/gardeners { follow_list }
+import ../helpers/plots { Plot, plain_summer }
 
 fn figures(rival: Rival, days: Day, earlier_years: Size = 0) -> (Int, Int) {
   garden = rival.grow(plain_summer().garden().resown(rival_seed(earlier_years)), days).garden

@@ -1,9 +1,9 @@
 // What holds in a window of any shape, whichever layout it gets.
 import test_tabs { BoundingBox, BrowserTab, css, wait }
-import ../helpers {
-  Plot, draw_windows, expect_in_plain_view, idle_until, open_game, open_on_longest_line, open_plot,
-  with_rope,
-}
+import ../helpers/gardeners { idle_until }
+import ../helpers/page { open_game, open_on_longest_line, open_plot }
+import ../helpers/plots { Plot, with_rope }
+import ../helpers/windows { draw_windows, expect_in_plain_view }
 import ../rules/weather { Sky }
 import ./upright { upright_edges, widest_figures }
 

@@ -1,6 +1,7 @@
 // Which windows get which of style.css's layouts. Each size is at the edge of its layout.
 import test_tabs { BrowserTab, css }
-import ../helpers { idle_until, open_game }
+import ../helpers/gardeners { idle_until }
+import ../helpers/page { open_game }
 
 with test_tabs
 

@@ -1,9 +1,10 @@
 // Windows that are short and wide, as a phone's is when it's held sideways.
 import test_tabs { BrowserTab, css, wait }
-import ../helpers {
-  Plot, draw_windows, expect_four_splits_drawn, expect_in_plain_view, idle_until, open_game,
-  open_on_longest_line, open_plot, sideways_phones, text_of,
-}
+import ../helpers/gardeners { idle_until }
+import ../helpers/page { open_game, open_on_longest_line, open_plot, text_of }
+import ../helpers/pixels { expect_four_splits_drawn }
+import ../helpers/plots { Plot }
+import ../helpers/windows { draw_windows, expect_in_plain_view, sideways_phones }
 
 with test_tabs
 

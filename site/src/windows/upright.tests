@@ -1,9 +1,9 @@
 // Upright phones, and other windows that have the whole page in one column.
 import test_tabs { BrowserTab, css, wait }
-import ../helpers {
-  Plot, draw_windows, expect_in_plain_view, idle_until, open_game, open_on_longest_line, open_plot,
-  text_of,
-}
+import ../helpers/gardeners { idle_until }
+import ../helpers/page { open_game, open_on_longest_line, open_plot, text_of }
+import ../helpers/plots { Plot }
+import ../helpers/windows { draw_windows, expect_in_plain_view }
 
 with test_tabs
 
