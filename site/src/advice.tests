@@ -1,12 +1,9 @@
-import json
-import test_tabs { open_tab, wait }
-import ./helpers/page { open_game, text_of }
+import test_tabs { open_tab }
+import ./helpers/page { open_game, text_of, wait_out_warning }
 import ./helpers/plots { Plot, plain_summer }
 import ./rules/game { Game }
 
-fn said(plot: Plot, has_time: Bool = true) -> Text {
-  advice_on(json.decode<Game>(plot.json()).garden(), has_time, [])
-}
+fn said(plot: Plot, has_time: Bool = true) -> Text { advice_on(plot.game().garden(), has_time, []) }
 
 test "a coming split is named before anything else" {
   plot = Plot { stretches: [(1, 400), (8, 400)], skies: ["cloudy", "downpour"], sister_moisture: 0 }
@@ -31,7 +28,7 @@ test "each trouble has its hint" {
 }
 
 test "if Grandma left early and no patch is in danger, he blames the water and doesn't urge more" {
-  garden = json.decode<Game>(Plot {}.json()).garden()
+  garden = Plot {}.game().garden()
   expect advice_on(garden, true, [], stay: 6)
     == "Grandma minded the garden for 6 days. Watering today would split the skin, so she left it to you."
   expect advice_on(garden, true, [], stay: 7)
@@ -39,7 +36,7 @@ test "if Grandma left early and no patch is in danger, he blames the water and d
 }
 
 test "he never reports a crack and adds that the skin has room to spare" {
-  garden = json.decode<Game>(Plot { cracked: [1] }.json()).garden()
+  garden = Plot { cracked: [1] }.game().garden()
   expect advice_on(garden, true, []) == "More water, more turnip."
   line = advice_on(garden, true, [1], stay: each(none, 7))
   expect line.contains("Crack! There goes the left shoulder.")
@@ -81,7 +78,7 @@ test "with no chores done, the skin has room to spare until it cracks, and not a
       expect text_of(tab, ".cracks, .speech span") == "More water, more turnip. | 2"
     }
 
-    if tab.is_visible("Let it split") { wait(2s) }
+    wait_out_warning(tab)
     tab.press("n")
   }
 

@@ -1,7 +1,7 @@
 import json
 import test_tabs { css, open_tab, wait }
 import ./helpers/gardeners { idle_until, pulled_up }
-import ./helpers/page { call_helpers, open_plot, open_save, text_of }
+import ./helpers/page { call_helpers, open_game, open_plot, open_save, text_of, wait_out_warning }
 import ./helpers/plots { Plot }
 import ./helpers/windows { expect_in_plain_view }
 import ./rules/game { Game }
@@ -49,7 +49,7 @@ test "an old save's years keep their prizes by weight, and its current year is j
   expect text_of(tab, "tbody td") == old_rows
   tab.click("Back to the garden")
   for _ in 29..=42 {
-    if tab.is_visible("Let it split") { wait(2s) }
+    wait_out_warning(tab)
     tab.press("n")
   }
 
@@ -73,7 +73,7 @@ test "an old save whose turnip is already out is judged against rivals" {
 
 test "every column fits the almanac, as far as the prize" {
   (width, height) = each((1280, 800), (390, 760))
-  tab = open_save(json.encode(pulled_up(idle_until(43, years: [(1800, 12, 18)]))))
+  tab = open_game(pulled_up(idle_until(43, years: [(1800, 12, 18)])))
   tab.resize(width, height)
   tab.click("Almanac")
   expect_in_plain_view(tab, css("td", text: "The stuff of legend"), width, height)

@@ -1,5 +1,5 @@
-import test_tabs { css, open_tab, wait }
-import ./helpers/page { open_plot }
+import test_tabs { css, open_tab }
+import ./helpers/page { open_plot, wait_out_warning }
 import ./helpers/plots { Plot }
 
 with test_tabs
@@ -34,7 +34,7 @@ test "through a whole summer, the cracks each morning are the ones that were sho
   for day in 0..42 {
     if day % 5 == 4 { tab.press("w") }
     foretold = tab.texts(css(".bar")).map(bar => bar == "✕" or (bar.to_int() else 0) > 100)
-    if tab.is_visible("Let it split") { wait(2s) }
+    wait_out_warning(tab)
     tab.press("n")
     expect tab.texts(css(".bar")).map(bar => bar == "✕") == foretold
   }

@@ -2,7 +2,7 @@
 import json
 import test_tabs { BrowserTab, css, wait }
 import ./helpers/gardeners { idle_until, like_vera_until }
-import ./helpers/page { open_game, open_plot, text_of }
+import ./helpers/page { open_game, open_plot, text_of, wait_out_warning }
 import ./helpers/plots { Plot, plain_summer }
 
 with test_tabs
@@ -119,7 +119,7 @@ test "through a summer of asking her, the cracks are the ones that were shown wh
   while tab.is_visible("Ask Grandma") {
     foretold = tab.texts(css(".bar")).map(bar => bar == "✕" or (bar.to_int() else 0) > 100)
     date = text_of(tab, ".date")
-    if tab.is_visible("Let it split") { wait(2s) }
+    wait_out_warning(tab)
     tab.press("g")
     if text_of(tab, ".date") == date { tab.press("n") }
     expect tab.texts(css(".bar")).map(bar => bar == "✕") == foretold

@@ -1,6 +1,6 @@
 import test_tabs { BrowserTab, css, wait }
 import ./helpers/gardeners { idle_until, like_the_colonel, pulled_up }
-import ./helpers/page { call_helpers, open_game, text_of }
+import ./helpers/page { call_helpers, open_game, text_of, wait_out_warning }
 import ./helpers/windows { expect_in_plain_view }
 import ./rules/game { Game }
 
@@ -68,7 +68,7 @@ test "from day 37 until the last heave is over, the rivals are seen as on day 36
 
   expect screened.map(column => Text(column.split_text(" | ").list()[4])) == ["200", "245", "435"]
   for _ in 36..=43 {
-    if tab.is_visible("Let it split") { wait(2s) }
+    wait_out_warning(tab)
     tab.press("n")
     expect look(tab)[2..] == screened
   }

@@ -1,6 +1,6 @@
 // What the page does with a save that can't be read.
-import test_tabs { BrowserTab, css, open_blank_tab, open_tab, wait }
-import ./helpers/page { open_plot, text_of }
+import test_tabs { css, open_tab, wait }
+import ./helpers/page { open_plot, open_save, text_of }
 import ./helpers/plots { Plot }
 import ./helpers/windows { expect_in_plain_view }
 
@@ -9,18 +9,9 @@ with test_tabs
 const notice = "Your saved garden couldn't be read, so this is a new seed. "
   + "Your first move will set the old save aside."
 
-fn open_on_save(save: Str, width: Int = 1280, height: Int = 800) -> BrowserTab {
-  tab = open_blank_tab()
-  tab.set_frame_rate(2)
-  tab.resize(width, height)
-  tab.store(:local, "turnip", save)
-  tab.visit("/")
-  tab
-}
-
 test "a save that can't be read gets a notice, until the first move sets it aside" {
   (width, height) = each((1280, 800), (390, 760))
-  tab = open_on_save("not a save", width: width, height: height)
+  tab = open_save("not a save", window: (width, height))
   expect_in_plain_view(tab, css("p", text: notice), width, height)
   tab.reload()
   expect_in_plain_view(tab, css("p", text: notice), width, height)
@@ -52,7 +43,7 @@ test "whatever is wrong with a save, the notice and the save both stay until a m
   ]
 
   (save, move) = each(cases)
-  tab = open_on_save(save)
+  tab = open_save(save)
   expect text_of(tab, ".date") == "Day 1 of 42"
   idle_clicks = ["Sound", "Almanac", "Back to the garden", "Harvest early", "Keep growing"]
   for label in idle_clicks { tab.click(label) }
@@ -74,7 +65,7 @@ test "a garden whose save goes bad while it's open plays on, and isn't called a 
 }
 
 test "the notice goes with the first move, even when nothing can be saved" {
-  tab = open_on_save("not a save")
+  tab = open_save("not a save")
   tab.set_storage_full(true)
   expect tab.is_visible(notice)
   tab.click("Water turnip")
@@ -82,7 +73,7 @@ test "the notice goes with the first move, even when nothing can be saved" {
 }
 
 test "the notice goes from every tab when one of them makes a move" {
-  first = open_on_save("not a save")
+  first = open_save("not a save")
   second = open_tab("/")
   expect first.is_visible(notice) and second.is_visible(notice)
   second.click("Water turnip")
@@ -92,7 +83,7 @@ test "the notice goes from every tab when one of them makes a move" {
 test "in any window the notice is in view and covers nothing, and no control moves when it goes" {
   set_time_limit(120s)
   (width, height) = each((320, 460), (390, 760), (600, 300), (640, 320), (932, 370), (1280, 800))
-  tab = open_on_save("not a save", width: width, height: height)
+  tab = open_save("not a save", window: (width, height))
   tab.scroll_by(css(".panel"), 0.0, 2000.0)
   tab.reload()
   wait(1s)

@@ -1,7 +1,7 @@
 import test_tabs { css, wait }
-import ./helpers/gardeners { follow_list, idle_until }
+import ./helpers/gardeners { idle_until, like_vera_until }
 import ./helpers/page { open_game, open_plot, text_of }
-import ./helpers/plots { Plot, plain_summer }
+import ./helpers/plots { Plot }
 
 with test_tabs, Speaker = Ear {}
 
@@ -45,13 +45,7 @@ test "a rival's crack brings no warning or sound" {
       .filled_by(35, at => at + 1)
       .first_where(day => idle_until(day + 1).over_the_fence().entries[1].card.cracks > 0)
     else panic("Ivan's turnip cracks")
-  var game = plain_summer()
-  for _ in 1..day {
-    for _ in 0..2 { follow_list(:vera, edit game) }
-    game.pass_day()
-  }
-
-  tab = open_game(game)
+  tab = open_game(like_vera_until(day))
   expect tab.count(css(".alarming")) == 0
   tab.click("Next day")
   wait(2s)

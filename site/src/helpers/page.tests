@@ -8,9 +8,10 @@ pub fn open_plot(plot: Plot) -> BrowserTab { open_save(plot.json()) }
 
 pub fn open_game(game: Game) -> BrowserTab { open_save(json.encode(game)) }
 
-pub fn open_save(save: Str) -> BrowserTab {
+pub fn open_save(save: Str, window: (Int, Int)? = none) -> BrowserTab {
   tab = open_blank_tab()
   tab.set_frame_rate(5)
+  if window is some((width, height)) { tab.resize(width, height) }
   tab.store(:local, "turnip", save)
   tab.visit("/")
   tab
@@ -33,6 +34,11 @@ pub fn open_on_longest_line() -> BrowserTab {
   expect tab.has_text(css(".speech"), "the left cheek and the right cheek will split")
   tab.set_frame_rate(1)
   tab
+}
+
+// Waits until the day can pass, if this morning has a warning.
+pub fn wait_out_warning(tab: BrowserTab) {
+  if tab.is_visible("Let it split") { wait(2s) }
 }
 
 pub fn call_helpers(tab: BrowserTab, count: Int) {

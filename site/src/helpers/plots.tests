@@ -55,6 +55,8 @@ pub fn Plot.json(self) -> Text {
     """
 }
 
+pub fn Plot.game(self) -> Game { json.decode<Game>(@json()) }
+
 // A saved harvest of a turnip that Grandpa can pull up alone.
 pub fn with_rope(plot: Plot, helpers: Int) -> Text {
   plot.json().replace(`"rope":null`, "\"rope\":\{\"weight\":30,\"grip\":26,\"helpers\":{helpers}}")
@@ -76,5 +78,5 @@ pub fn plain_summer(years: List<(Int, Int, Int)> = [], suppleness: Int = 0) -> G
     years,
   }
 
-  json.decode<Game>(plot.json())
+  plot.game()
 }

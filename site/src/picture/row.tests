@@ -5,7 +5,6 @@ import ../helpers/gardeners { idle_until, pulled_up }
 import ../helpers/page { open_game, text_of }
 import ../helpers/plots { Plot }
 import ../helpers/windows { draw_windows, expect_in_plain_view }
-import ../rules/game { Game }
 
 test "any four turnips are drawn at one scale, each within its quarter" (
   sizes: [u16; 4],
@@ -14,7 +13,7 @@ test "any four turnips are drawn at one scale, each within its quarter" (
   (width, height) = each((364.0, 140.0), (614.0, 112.0), (910.0, 272.0), (520.0, 80.0))
   gardens = sizes.map(size => {
     plot = Plot { day: 42, flesh: 1800 + Int(size) * 3 / 4, swollen: [Int(lump) % 16] }
-    json.decode<Game>(plot.json()).garden()
+    plot.game().garden()
   })
 
   spots = spots_in(width, height, gardens, each(false, true))

@@ -1,9 +1,6 @@
-import json
 import ./chore { Chore }
 import ../helpers/gardeners { idle_until, like_vera_until }
 import ../helpers/plots { Plot, plain_summer }
-
-fn game_in(plot: Plot) -> Game { json.decode<Game>(plot.json()) }
 
 fn minded(take game: Game, chores: [Chore] = []) -> Game {
   for chore in chores { game.do_chore(chore) }
@@ -57,14 +54,14 @@ test "with one chore left, the sister comes first" {
 }
 
 test "she waters the sister below 40% and the turnip below 80%, counting today's rain" {
-  dry = game_in(Plot { moisture: 79, sister_moisture: 39 })
+  dry = Plot { moisture: 79, sister_moisture: 39 }.game()
   expect after_watering(dry).chores == [:water_sister, :water]
   wet = each(
     Plot { moisture: 80, sister_moisture: 40 },
     Plot { moisture: 64, sister_moisture: 24, skies: ["shower"] },
   )
 
-  expect after_watering(game_in(wet)).chores.is_empty()
+  expect after_watering(wet.game()).chores.is_empty()
 }
 
 test "she stays until the summer's end, and doesn't fetch the rope" {
@@ -87,19 +84,19 @@ test "she keeps Vera's turnip whole from day 33 to day 40" {
 }
 
 test "she hands back the morning of a split that nobody has seen, with both its chores" {
-  start = game_in(Plot { skies: ["cloudy", "downpour"], stretches: [(1, 520)], sister_moisture: 0 })
+  start = Plot { skies: ["cloudy", "downpour"], stretches: [(1, 520)], sister_moisture: 0 }.game()
   game = minded(start)
   expect game == by_hand(start, [[:water_sister, :water]])
   expect game.garden().will_split(1) and game.garden().cracks() == 0
 }
 
 test "she doesn't stay if her own watering would split a patch that isn't in danger now" {
-  start = game_in(Plot { stretches: each([(7, 450)], [(1, 400), (7, 450)]), sister_moisture: 0 })
+  start = Plot { stretches: each([(7, 450)], [(1, 400), (7, 450)]), sister_moisture: 0 }.game()
   expect minded(start) == start
 }
 
 test "she lets a patch split on her first night if it was shown splitting, and stays on" {
-  garden = minded(game_in(Plot { stretches: [(1, 400)] })).garden()
+  garden = minded(Plot { stretches: [(1, 400)] }.game()).garden()
   expect garden.day == 27 and garden.cracks() == 1 and garden.patches[1].is_cracked
 }
 

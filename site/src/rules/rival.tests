@@ -1,4 +1,3 @@
-import json
 import ./game { Game }
 import ../helpers/gardeners { follow_list }
 import ../helpers/plots { Plot, plain_summer }
@@ -16,7 +15,7 @@ test "the rivals' kilos and cracks in the plain summer" {
 }
 
 fn morning_in(plot: Plot, rival: Rival) -> List<Chore> {
-  var garden = json.decode<Game>(plot.json()).garden()
+  var garden = plot.game().garden()
   rival.work(edit garden)
 }
 
