@@ -1,13 +1,9 @@
 import test_tabs { BrowserTab, css, wait }
 import ./helpers/page { open_plot, text_of }
-import ./helpers/pixels { color_on_stage, on_canvas }
+import ./helpers/pixels { amber, color_on_stage, gash, green, on_canvas, red, rgb }
 import ./helpers/plots { Plot }
 
 with test_tabs
-
-const green = (0x4f, 0xc3, 0xa1)
-const amber = (0xff, 0xb6, 0x27)
-const red = (0xe5, 0x30, 0x2a)
 
 // The turnip of a Plot has a radius of 152. Its shoulders are 150 from the middle, at 45 degrees,
 // and their gauges run from 156 to 182.
@@ -28,7 +24,6 @@ test "the ring shows each patch's strain beside that patch, filled as far as the
 test "a crack is drawn on the patch that split, and not across from it" {
   tab = open_plot(Plot { cracked: [1] })
   wait(1s)
-  gash = (0x4a, 0x24, 0x18)
   expect color_on_stage(tab, -101.0, -101.0) == gash
   expect color_on_stage(tab, 101.0, -101.0) != gash
 }
@@ -39,7 +34,7 @@ test "soil is heaped on the side that was asked for" {
   (left, right) = (color_on_stage(tab, -205.0, -24.0), color_on_stage(tab, 205.0, -24.0))
   tab.click("Heap left")
   wait(2s)
-  soil = (125, 91, 61)
+  soil = rgb(0x7d5b3d)
   expect left != soil and color_on_stage(tab, -205.0, -24.0) == soil
   expect color_on_stage(tab, 205.0, -24.0) == right
 }
@@ -125,20 +120,20 @@ test "a click on a tag picks its own patch, and leaves the leaf behind it alone"
 test "the outline bulges where the flesh has grown" {
   tab = open_plot(Plot { swollen: [3, 4] })
   wait(1s)
-  expect color_on_stage(tab, -165.0, 95.0).0 > 220 and color_on_stage(tab, 165.0, 95.0).0 < 150
+  expect color_on_stage(tab, -165.0, 95.0).r > 220 and color_on_stage(tab, 165.0, 95.0).r < 150
 }
 
 test "cork is drawn on the patch that has stiffened" {
   tab = open_plot(Plot { stretches: [(3, 450)] })
   wait(1s)
-  expect color_on_stage(tab, -139.0, 37.0).2 < 110 and color_on_stage(tab, 139.0, 37.0).2 > 150
+  expect color_on_stage(tab, -139.0, 37.0).b < 110 and color_on_stage(tab, 139.0, 37.0).b > 150
 }
 
 test "a parasol goes up on the side that was asked for" {
   tab = open_plot(Plot { skies: ["scorcher"] })
   tab.click("Shade right")
   wait(3s)
-  stripe = (0xff, 0xf6, 0xe2)
+  stripe = rgb(0xfff6e2)
   expect color_on_stage(tab, 186.0, -332.0) == stripe
     and color_on_stage(tab, -186.0, -332.0) != stripe
 }
@@ -160,6 +155,6 @@ test "Grandma is drawn on the rope once she's called, and not before" {
         box.height * 0.675,
       ),
     )
-    expect row.any(color => (color.r, color.g, color.b) == (0x2f, 0x6f, 0x8e)) == is_called
+    expect row.any(color => color == rgb(0x2f6f8e)) == is_called
   }
 }

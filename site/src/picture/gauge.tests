@@ -1,18 +1,14 @@
 // The ring and its tags, read back from the page's canvas.
 import math { tau }
-import test_tabs { BrowserTab, css, wait }
+import test_tabs { BrowserTab, TestColor, css, wait }
 import ../helpers/page { open_plot }
-import ../helpers/pixels { color_on_stage }
+import ../helpers/pixels { amber, color_on_stage, gash, green, red, rgb, warning_plate }
 import ../helpers/plots { Plot }
 import ../helpers/windows { sideways_phones }
 
 with test_tabs
 
-const green = (0x4f, 0xc3, 0xa1)
-const amber = (0xff, 0xb6, 0x27)
-const red = (0xe5, 0x30, 0x2a)
-const warning_plate = (0xb8, 0x1d, 0x18)
-const plain_plate = (0x33, 0x23, 0x1b)
+const plain_plate = rgb(0x33231b)
 
 // How far the middle of each patch of a Plot is from the turnip's, from the neck to the heel.
 const radii = [138.7, 149.9, 161.2, 161.9, 155.2, 159.4]
@@ -45,7 +41,7 @@ fn ring_at(tab: BrowserTab, percent: Int) -> Text {
     .join("")
 }
 
-fn tagged(tab: BrowserTab, plate: (Int, Int, Int)) -> List<Int> {
+fn tagged(tab: BrowserTab, plate: TestColor) -> List<Int> {
   List.filled_by(12, place => place).filter(place => {
     (x, y) = beside(place, to_tag)
     color_on_stage(tab, x, y - 9.0) == plate
@@ -102,7 +98,7 @@ fn reach_of_lettering(stretch: Int) -> Int? {
   (x, y) = beside(3, to_tag)
   List
     .filled_by(27, step => step)
-    .last_where(step => color_on_stage(tab, x + F64(step), y + 2.0).1 > 150)
+    .last_where(step => color_on_stage(tab, x + F64(step), y + 2.0).g > 150)
 }
 
 // No test can read a canvas's words, and fonts differ. But a third digit takes room in any of them.
@@ -121,7 +117,7 @@ test "the scissors on a half-grown leaf don't hide a tag's first digit" {
   expect color_on_stage(tab, x - 19.0, y - 9.0) == warning_plate
 
   // The scissors' disk shows above the tag.
-  expect color_on_stage(tab, x - 22.0, y - 45.0) == (0xff, 0xfa, 0xee)
+  expect color_on_stage(tab, x - 22.0, y - 45.0) == rgb(0xfffaee)
 }
 
 test "a long turnip's heels have their tags above the bottom of the canvas" {
@@ -135,8 +131,7 @@ test "a long turnip's heels have their tags above the bottom of the canvas" {
       40,
       up => tab.color_at(css("canvas"), box.width / 2.0 + across, box.height - 1.0 - F64(up)),
     )
-    expect column.find_where(color => (color.r, color.g, color.b) == warning_plate) is some(up)
-      and up > 2
+    expect column.find_where(color => color == warning_plate) is some(up) and up > 2
   }
 }
 
@@ -148,7 +143,7 @@ test "each of the twelve patches shows its own crack" {
     // A vein of sugar is drawn across each gash, so one point isn't enough.
     [-2.0, -10.0].any(outside => {
       (x, y) = beside(place, outside)
-      color_on_stage(tab, x, y) == (0x4a, 0x24, 0x18)
+      color_on_stage(tab, x, y) == gash
     })
   })
 
@@ -180,7 +175,7 @@ test "six cracks in one night each have their own spray" {
   wait(10ms)
   sprays = List.filled_by(12, place => place).filter(place => {
     (x, y) = beside(place, 1.0)
-    color_on_stage(tab, x, y) == (0xff, 0xf3, 0xc4)
+    color_on_stage(tab, x, y) == rgb(0xfff3c4)
   })
 
   expect sprays == splits

@@ -3,6 +3,7 @@ import test_tabs { BrowserTab, css, wait }
 import ./bulb { angle_of }
 import ../helpers/gardeners { idle_until, pulled_up }
 import ../helpers/page { open_game, text_of }
+import ../helpers/pixels { color_drawn, gash, rgb }
 import ../helpers/plots { Plot }
 import ../helpers/windows { draw_windows, expect_in_plain_view }
 
@@ -31,10 +32,10 @@ test "any four turnips are drawn at one scale, each within its quarter" (
   }
 }
 
-fn color_at(tab: BrowserTab, spot: Spot, point: Point) -> (Int, Int, Int) {
-  (x, y) = (spot.middle.x + point.x * spot.scale, spot.middle.y + point.y * spot.scale)
-  color = tab.color_at(css("#row"), x, y)
-  (color.r, color.g, color.b)
+// A turnip's lower half is creamy, and the soil, the straw and the tent aren't.
+fn is_flesh(tab: BrowserTab, spot: Spot, point: Point) -> Bool {
+  color = color_drawn(tab, "#row", spot.middle, spot.scale, point)
+  color.r > 215 and color.b > 150
 }
 
 // Expects these turnips on the canvas, with their own outlines and cracks, and returns their spots.
@@ -46,15 +47,15 @@ fn expect_drawn(tab: BrowserTab, lineup: Lineup) -> List<Spot> {
   for at, spot in spots {
     for place, patch in lineup.entries[at].garden.patches {
       in_gash = spot.bulb.edge(angle_of(place), outside: -spot.bulb.radius * 0.06)
-      expect (color_at(tab, spot, in_gash) == (0x4a, 0x24, 0x18)) == patch.is_cracked
+      color = color_drawn(tab, "#row", spot.middle, spot.scale, in_gash)
+      expect (color == gash) == patch.is_cracked
     }
 
-    // The flesh is creamy just inside each hip, and the soil, the straw and the tent aren't.
+    // There's flesh just inside each hip, and none just outside it.
     for hip in [4, 7] {
       for side in [-1.0, 1.0] {
         point = spot.bulb.edge(angle_of(hip), outside: side * 3.0 / spot.scale)
-        (red, _, blue) = color_at(tab, spot, point)
-        expect (red > 215 and blue > 150) == (side < 0.0)
+        expect is_flesh(tab, spot, point) == (side < 0.0)
       }
     }
   }
@@ -92,7 +93,7 @@ test "at the show, each grower's rosette has the color of their prize" with test
   box = tab.bounding_box(css("#row"))
   for at, hex in [0x8a7f78, 0xc9861a, 0x2f6fae, 0xc8302a] {
     color = tab.color_at(css("#row"), box.width * (F64(at) + 0.65) / 4.0 + 12.0, box.height * 0.84)
-    expect (color.r << 16) | (color.g << 8) | color.b == hex
+    expect color == rgb(hex)
   }
 }
 
@@ -114,9 +115,7 @@ fn expect_four_turnips(tab: BrowserTab, lineup: Lineup, width: Int, height: Int)
   expect box.height >= 80.0 and not tab.overflows_horizontally(css(".lineup, .entries li"))
   gardens = lineup.entries.map(entry => entry.garden)
   for spot in spots_in(box.width, box.height, gardens, lineup.phase == :judged) {
-    (red, _, blue) =
-      color_at(tab, spot, spot.bulb.edge(angle_of(5), outside: -0.3 * spot.bulb.radius))
-    expect red > 215 and blue > 150
+    expect is_flesh(tab, spot, spot.bulb.edge(angle_of(5), outside: -0.3 * spot.bulb.radius))
   }
 
   for part in ["#row", ".lineup button"] {
