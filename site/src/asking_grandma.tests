@@ -85,6 +85,12 @@ test "a tap on her button holds back other taps for 0.3 seconds" {
   expect text_of(tab, ".date") == "Day 9 of 42"
 }
 
+test "a click on her button holds back other clicks even if she doesn't stay" {
+  tab = open_plot(Plot { stretches: [(7, 450)] })
+  for label in ["Ask Grandma", "Next day"] { tab.click(label) }
+  expect text_of(tab, ".date") == "Day 21 of 42"
+}
+
 test "G does nothing while a dialog is open" {
   tab = open_game(plain_summer())
   for dialog in ["How to play", "Almanac", "Harvest early", "Over the fence"] {

@@ -72,6 +72,24 @@ test "the notice goes with the first move, even when nothing can be saved" {
   expect not tab.is_visible(notice) and tab.stored(:local, "turnip") == "not a save"
 }
 
+test "the message of a failed save is above the notice, and the old save is still set aside" {
+  tab = open_save("not a save", window: (390, 760))
+  tab.set_storage_full(true)
+  tab.click("Sound")
+  unsaved = "Your changes couldn't be saved on this device."
+  expect tab.texts(css("[role=alert]")) == [unsaved, notice]
+  above = tab.bounding_box(css("p", text: unsaved))
+  expect above.y + above.height <= tab.bounding_box(css("p", text: notice)).y
+  tab.press("w")
+  expect tab.texts(css("[role=alert]")) == [unsaved]
+  tab.set_storage_full(false)
+  tab.press("n")
+  expect tab.count(css("[role=alert]")) == 0 and tab.stored(:local, "turnip.unread") == "not a save"
+  tab.reload()
+  expect text_of(tab, ".date") == "Day 2 of 42"
+    and tab.attribute("Sound", "aria-pressed") == "false"
+}
+
 test "the notice goes from every tab when one of them makes a move" {
   first = open_save("not a save")
   second = open_tab("/")

@@ -1,6 +1,6 @@
 import test_tabs { css, wait }
 import ./helpers/gardeners { idle_until, like_vera_until }
-import ./helpers/page { open_game, open_plot, text_of }
+import ./helpers/page { call_helpers, open_game, open_plot, text_of, wait_out_warning }
 import ./helpers/plots { Plot }
 
 with test_tabs, Speaker = Ear {}
@@ -12,6 +12,19 @@ Ear is Speaker {
 }
 
 fn heard() -> List<Sound> { Speaker.play.calls.map(call => call.args.sound) }
+
+test "each chore, a night and a harvest have their sounds, and an undo has none" {
+  tab = open_game(idle_until(28))
+  for key in "w u q u t u a u z u".words() { tab.press(key) }
+  chores: List<Sound> = [:pour, :pour, :snip, :thud, :thud]
+  expect heard() == chores
+  wait_out_warning(tab)
+  tab.click("Let it split")
+  wait(400ms)
+  for label in ["Harvest early", "Fetch the rope"] { tab.click(label) }
+  call_helpers(tab, 2)
+  expect heard() == chores + [:day, :crack, :heave, :heave, :fanfare]
+}
 
 test "six cracks in one night play one crack's sound" {
   tab = open_plot(Plot { stretches: List.filled_by(6, place => (2 * place, 400)) })

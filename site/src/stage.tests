@@ -1,5 +1,6 @@
-import test_tabs { BrowserTab, css, wait }
-import ./helpers/page { open_plot, text_of }
+import test_tabs { BrowserTab, TestColor, css, wait }
+import ./helpers/gardeners { idle_until }
+import ./helpers/page { open_game, open_plot, text_of }
 import ./helpers/pixels { amber, color_on_stage, gash, green, on_canvas, red, rgb }
 import ./helpers/plots { Plot }
 
@@ -157,4 +158,28 @@ test "Grandma is drawn on the rope once she's called, and not before" {
     )
     expect row.any(color => color == rgb(0x2f6f8e)) == is_called
   }
+}
+
+// Points that are scattered over the whole canvas.
+fn sample_of_picture(tab: BrowserTab) -> List<TestColor> {
+  box = tab.bounding_box(css("canvas"))
+  List.filled_by(150, at => {
+    tab.color_at(
+      css("canvas"),
+      box.width * F64(at * 37 % 150) / 150.0,
+      box.height * F64(at) / 150.0,
+    )
+  })
+}
+
+test "even in a downpour the picture stands still, just if the browser asks for less motion" {
+  set_time_limit(120s)
+  tab = open_game(idle_until(7))
+  is_reduced = each(true, false)
+  tab.set_reduced_motion(is_reduced)
+  wait(5s)
+  before = sample_of_picture(tab)
+  wait(1s)
+  expect text_of(tab, ".today span") == "Downpour"
+  expect (sample_of_picture(tab) == before) == is_reduced
 }
