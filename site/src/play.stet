@@ -3,6 +3,7 @@ import browser
 import storage
 import widgets/dialog
 import ./flourish
+import ./memory
 import ./picture/tug { heave_time }
 import ./press { Press }
 import ./rules/chore { Chore }
@@ -18,8 +19,12 @@ const time_to_notice = 800ms
 
 var first_game = Game(new_luck())
 
-live saved =
-  storage.slot("turnip", @first_game, shows_notice: false, on.outside_change: forget_the_day())
+live saved = storage.slot(
+  "turnip",
+  @first_game,
+  shows_notice: false,
+  on.outside_change: memory.note(:garden_replaced),
+)
 
 // A first seed is saved at once, or a reload would bring other weather. A save that can't be read
 // is left where it is until the player makes a move.
@@ -53,14 +58,7 @@ live show = if @harvest is none { none } else { @game.show() }
 pub live lineup = @show else @game.over_the_fence()
 
 // The patch that the panel describes. It's the most strained, until the player picks another.
-var chosen: Place? = none
-pub live focus: Place = @chosen else most_strained(@readings)?.place else 0
-
-// The cracks that opened last night, or in Grandma's stay if she has just left.
-pub var fresh_cracks: List<Place> = []
-
-// How many days Grandma stayed, if asking her was the last move.
-pub var grandmas_stay: Int? = none
+pub live focus: Place = memory.picked_patch else most_strained(@readings)?.place else 0
 
 // A warning has to have been on the screen for a moment before the day can pass. Otherwise a
 // hasty press could open a crack that nobody saw coming.
@@ -111,7 +109,6 @@ fn make_move(press: Press, move: fn(edit Game)) -> Bool {
   shown = copy @game
   var next = copy @game
   move(edit next)
-  @grandmas_stay = none
   sound.save_again()
   @saved.change(newest => {
     is_current = newest == shown
@@ -120,27 +117,22 @@ fn make_move(press: Press, move: fn(edit Game)) -> Bool {
   })
 }
 
-fn forget_the_day() {
-  @chosen = none
-  @fresh_cracks = []
-  @grandmas_stay = none
-}
-
-pub fn choose(place: Place) { @chosen = place }
+pub fn choose(place: Place) { memory.note(:patch_picked(place)) }
 
 pub fn do_chore(chore: Chore, press: Press) {
   if not (@game.can_do(chore) and make_move(press, game => game.do_chore(chore))) { return }
-  flourish.show_chore(chore)
+  memory.note(match chore {
+    :thin(place) => :leaf_thinned(place, not @splits.is_empty())
+    else => :other_move
+  })
 
-  // The thinned patch stays in view to show what good it did, unless another needs saving.
-  if chore is :thin(place) {
-    @chosen = if @splits.is_empty() { place } else { none }
-  }
+  flourish.show_chore(chore)
 }
 
 pub fn undo_chore(press: Press) {
   // With nothing to undo it isn't a move, and mustn't replace a save that can't be read.
-  if not @game.chores.is_empty() { _ = make_move(press, game => game.undo_chore()) }
+  if @game.chores.is_empty() { return }
+  if make_move(press, game => game.undo_chore()) { memory.note(:other_move) }
 }
 
 pub fn pass_day(press: Press) { pass_time(:player, press) }
@@ -162,16 +154,21 @@ fn pass_time(minder: Minder, press: Press) {
   if not is_made { return }
   if press is :click(at) { @morning_click_at = at }
   days = @garden.day - first_day
-  if minder == :grandma { @grandmas_stay = days }
+  memory.note(match minder {
+    :player => :night_passed(splits_tonight)
+    :grandma if days == 0 => :grandma_refused
+    :grandma => :grandma_stayed(days, splits_tonight)
+  })
+
   if days == 0 { return }
   sound.play(:day)
   flourish.show_cracks(splits_tonight)
-  @fresh_cracks = splits_tonight
-  @chosen = none
 }
 
 pub fn begin_harvest(press: Press) {
-  if make_move(press, game => game.begin_harvest()) { Window.focus("onward") }
+  if not make_move(press, game => game.begin_harvest()) { return }
+  memory.note(:other_move)
+  Window.focus("onward")
 }
 
 pub action harvest_early() {
@@ -196,6 +193,7 @@ pub action call_helper(press: Press) {
 
   if @game.rope is none or @game.harvest() is not none { return }
   if not make_move(press, game => game.call_helper()) { return }
+  memory.note(:other_move)
   sound.play(:heave)
   await sleep(heave_time)
   if @game.harvest() is none { return }
@@ -210,6 +208,6 @@ pub fn sow(virtue: Virtue, press: Press) {
   luck = new_luck()
   is_sown = make_move(press, game => game.sow(virtue, luck))
   if is_sown and press is :click(at) { @morning_click_at = at }
-  forget_the_day()
+  memory.note(:garden_replaced)
   Window.focus("onward")
 }

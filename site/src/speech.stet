@@ -1,5 +1,6 @@
 // The line under the picture, which has Grandpa's advice or the news from the rope.
 import ./advice { advice_on }
+import ./memory
 import ./play
 import ./rules/rope { Rope }
 import ./words { capitalized }
@@ -9,7 +10,7 @@ pub view Speech() {
     some(rope) => on_the_rope(rope, play.call_helper.running)
     none => {
       has_time = play.game.chores_left() > 0
-      ("Grandpa", advice_on(play.garden, has_time, play.fresh_cracks, stay: play.grandmas_stay))
+      ("Grandpa", advice_on(play.garden, has_time, memory.fresh_cracks, stay: memory.grandmas_stay))
     }
   }
 
