@@ -10,6 +10,7 @@ import ./play
 import ./rules/game { Game }
 import ./rules/rival { Rival }
 import ./rules/weather { summer_days }
+import ./save
 import ./sound
 import ./speech { Speech }
 import ./stage { Stage }
@@ -38,12 +39,12 @@ view Page() {
       if play.game.is_growing() { <Forecast/> }
     </header>
     <div class="picture">
-      if play.has_unsaved_changes {
+      if save.has_unsaved_changes {
         <p class="save-notice unsaved" role="alert">
           "Your changes couldn't be saved on this device."
         </p>
       }
-      if play.has_lost_save { <LostSave/> }
+      if save.has_lost_save { <LostSave/> }
       <Stage/>
     </div>
     <Speech/>

@@ -1,4 +1,4 @@
-// How a move was asked for.
+// How a move was asked for, and the guard against a double click.
 
 const double_click_ms = 300.0
 
@@ -11,6 +11,15 @@ pub fn press_of(event: PointerEvent) -> Press {
   if event.click_count == 0 { :key } else { :click(event.time_stamp) }
 }
 
-pub fn Press.is_second_half(self, first_click_at: F64?) -> Bool {
-  self is :click(at) and first_click_at is some(first) and at - first < double_click_ms
+// When a click or a tap last brought a new morning.
+var morning_click_at: F64? = none
+
+// This is for a press that has passed a day, asked Grandma or sown a seed.
+pub fn guard_new_morning(press: Press) {
+  if press is :click(at) { @morning_click_at = at }
+}
+
+// The second half of a double click was aimed at the morning before, so it mustn't make a move.
+pub fn is_second_half(press: Press) -> Bool {
+  press is :click(at) and @morning_click_at is some(first) and at - first < double_click_ms
 }
