@@ -1,39 +1,60 @@
-// Grandpa's word on the garden. He mentions only the most pressing thing.
+// Grandpa's word on the garden. He gives the news, and then mentions only the most pressing thing.
 import ./rules/garden { Garden }
 import ./rules/grandma { longest_stay }
 import ./rules/outline { Place, name_of, patch_count }
 import ./rules/reading { places_that_are, readings_of }
 
-// The stay is the number of days for which Grandma has just minded the garden.
-pub fn advice_on(garden: Garden, has_time: Bool, fresh_cracks: [Place], stay: Int? = none) -> Text {
-  news = news_of(fresh_cracks, stay)
-  if garden.is_over() { return "{news}That's the summer gone. Fetch the rope!" }
-  splits = places_that_are(readings_of(garden), :splitting)
-  if splits.is_empty() {
-    // With no warning on the ring, nothing else would show why she went home.
-    has_left_early = stay is some(days) and days < longest_stay
-    if has_left_early {
-      return "{news}Watering today would split the skin, so she left it to you."
+// Soil that reads this much needs no more water, and is ready for a downpour.
+const well_watered = 80
+
+// Skin that stretches less than this is what the panel calls leathery, or corky.
+const leathery_below = 750
+
+// How Grandma's stay went, if asking her was the last move.
+pub type Stay = not_asked | refused | cut_short(days: Int) | whole_week
+
+pub fn stay_of(days: Int) -> Stay {
+  if days == 0 { return :refused }
+  if days < longest_stay { :cut_short(days) } else { :whole_week }
+}
+
+// The cracks are those that opened last night, or in Grandma's stay if she has just left.
+pub data News { stay: Stay = :not_asked, cracks: List<Place> = [] }
+
+// With no warning on the ring, nothing else would show why she went home.
+const why_she_left = "Watering today would split the skin, so she left it to you."
+
+pub fn advice_on(garden: Garden, has_time: Bool, news: News) -> Text {
+  crack = if news.cracks.is_empty() { "" } else { "Crack! There goes {named(news.cracks)}. " }
+  urgent = urgent_word(garden, has_time)
+  match news.stay {
+    :not_asked => crack + (urgent else hint(garden, news))
+    :whole_week => minded_for(longest_stay) + crack + (urgent else hint(garden, news))
+    :cut_short(days) => minded_for(days) + crack + (urgent else why_she_left)
+
+    // No day has passed, so there's no new crack, and only a split can be urgent.
+    :refused => match urgent {
+      some(warning) => "Grandma didn't stay. Watering would split even more. {warning}"
+      none => "Grandma didn't stay. {why_she_left}"
     }
-
-    return news + hint(garden, not fresh_cracks.is_empty())
   }
+}
 
-  refusal = if stay == 0 { "Watering would split even more. " } else { "" }
+fn minded_for(days: Int) -> Text {
+  "Grandma minded the garden for {days.with_noun("day", "days")}. "
+}
+
+fn urgent_word(garden: Garden, has_time: Bool) -> Text? {
+  if garden.is_over() { return "That's the summer gone. Fetch the rope!" }
+  splits = places_that_are(readings_of(garden), :splitting)
+  if splits.is_empty() { return none }
   remedy = if has_time {
     "Thin a leaf or put up shade to slow the sugar."
   } else {
     "Undo a chore and try another, or let it go."
   }
 
-  "{news}{refusal}Careful, {named(splits)} will split tonight! {remedy}"
-}
-
-fn news_of(fresh_cracks: [Place], stay: Int?) -> Text {
-  crack = if fresh_cracks.is_empty() { "" } else { "Crack! There goes {named(fresh_cracks)}. " }
-  days = stay else return crack
-  if days == 0 { return "Grandma didn't stay. " }
-  "Grandma minded the garden for {days.with_noun("day", "days")}. {crack}"
+  "Careful, {named(splits)} will split tonight! {remedy}"
 }
 
 fn named(places: [Place]) -> Text {
@@ -44,7 +65,7 @@ fn named(places: [Place]) -> Text {
   }
 }
 
-fn hint(garden: Garden, has_just_cracked: Bool) -> Text {
+fn hint(garden: Garden, news: News) -> Text {
   claim if garden.patches.any(patch => patch.is_cracked) { not result.contains("room to spare") }
 
   sky = garden.sky()
@@ -73,18 +94,18 @@ fn hint(garden: Garden, has_just_cracked: Bool) -> Text {
     return "Tight as a drum, but it'll hold tonight. That's how prizes are won."
   }
 
-  if garden.bed.wetness(sky) >= 80 or has_just_cracked {
-    "Hush. You can hear it growing."
-  } else if garden.cracks() > 0 {
-    "More water, more turnip."
-  } else {
-    "The skin has room to spare. More water, more turnip."
+  // He doesn't urge more water on wet soil, nor in the same breath as he reports a crack.
+  if garden.bed.wetness(sky) >= well_watered or not news.cracks.is_empty() {
+    return "Hush. You can hear it growing."
   }
+
+  if garden.cracks() > 0 { return "More water, more turnip." }
+  "The skin has room to spare. More water, more turnip."
 }
 
 // The days until a downpour, if that's three or fewer and the soil isn't ready for it.
 fn storm_in(garden: Garden) -> Int? {
-  if garden.bed.wetness(garden.sky()) >= 80 { return none }
+  if garden.bed.wetness(garden.sky()) >= well_watered { return none }
   [1, 2, 3].first_where(days => garden.weather.get(garden.day + days) == :downpour)
 }
 
@@ -92,7 +113,7 @@ fn sunburned(garden: Garden) -> Place? {
   for place in 0..patch_count {
     patch = garden.patches[place]
     is_stiffening = garden.bed.weathering(garden.sky(), place) < 0
-    if is_stiffening and patch.stretch < 750 and not patch.is_cracked { return place }
+    if is_stiffening and patch.stretch < leathery_below and not patch.is_cracked { return place }
   }
 
   none

@@ -3,7 +3,9 @@ import ./helpers/page { open_game, text_of, wait_out_warning }
 import ./helpers/plots { Plot, plain_summer }
 import ./rules/game { Game }
 
-fn said(plot: Plot, has_time: Bool = true) -> Text { advice_on(plot.game().garden(), has_time, []) }
+fn said(plot: Plot, has_time: Bool = true) -> Text {
+  advice_on(plot.game().garden(), has_time, News {})
+}
 
 test "a coming split is named before anything else" {
   plot = Plot { stretches: [(1, 400), (8, 400)], skies: ["cloudy", "downpour"], sister_moisture: 0 }
@@ -29,16 +31,16 @@ test "each trouble has its hint" {
 
 test "if Grandma left early and no patch is in danger, he blames the water and doesn't urge more" {
   garden = Plot {}.game().garden()
-  expect advice_on(garden, true, [], stay: 6)
+  expect advice_on(garden, true, News { stay: stay_of(6) })
     == "Grandma minded the garden for 6 days. Watering today would split the skin, so she left it to you."
-  expect advice_on(garden, true, [], stay: 7)
+  expect advice_on(garden, true, News { stay: stay_of(7) })
     == "Grandma minded the garden for 7 days. {said(Plot {})}"
 }
 
 test "he never reports a crack and adds that the skin has room to spare" {
   garden = Plot { cracked: [1] }.game().garden()
-  expect advice_on(garden, true, []) == "More water, more turnip."
-  line = advice_on(garden, true, [1], stay: each(none, 7))
+  expect advice_on(garden, true, News {}) == "More water, more turnip."
+  line = advice_on(garden, true, News { stay: each(Stay.not_asked, :whole_week), cracks: [1] })
   expect line.contains("Crack! There goes the left shoulder.")
     and not line.contains("room to spare")
 }
@@ -52,9 +54,9 @@ test "on no morning of any summer does a cracked turnip's skin have room to spar
     if is_watered and game.can_do(:water) { game.do_chore(:water) }
     garden = game.garden()
     is_whole = not garden.patches.any(patch => patch.is_cracked)
-    for stay in [none, 0, 3, 7] {
+    for stay in [Stay.not_asked, :refused, :cut_short(3), :whole_week] {
       // Last night's cracks may have been forgotten, so none is passed.
-      line = advice_on(garden, true, [], stay: stay)
+      line = advice_on(garden, true, News { stay })
       expect line.contains("room to spare")
         == (is_whole and line.contains("More water, more turnip."))
     }

@@ -1,6 +1,7 @@
 // The game that's being played, and what the player can do to it.
 import browser
 import widgets/dialog
+import ./advice { News, Stay, stay_of }
 import ./flourish
 import ./memory
 import ./pause { Warning, pause_for }
@@ -80,14 +81,13 @@ fn pass_time(minder: Minder, press: Press) {
 
   if not is_made { return }
   guard_new_morning(press)
-  days = @garden.day - first_day
-  memory.note(match minder {
-    :player => :night_passed(splits_tonight)
-    :grandma if days == 0 => :grandma_refused
-    :grandma => :grandma_stayed(days, splits_tonight)
-  })
+  stay: Stay = if minder == :grandma { stay_of(@garden.day - first_day) } else { :not_asked }
+  if stay == :refused {
+    memory.note(:grandma_refused)
+    return
+  }
 
-  if days == 0 { return }
+  memory.note(:time_passed(News { stay, cracks: splits_tonight }))
   sound.play(:day)
   flourish.show_cracks(splits_tonight)
 }

@@ -10,7 +10,7 @@ pub view Speech() {
     some(rope) => on_the_rope(rope, play.call_helper.running)
     none => {
       has_time = play.game.chores_left() > 0
-      ("Grandpa", advice_on(play.garden, has_time, memory.fresh_cracks, stay: memory.grandmas_stay))
+      ("Grandpa", advice_on(play.garden, has_time, memory.latest_news))
     }
   }
 
