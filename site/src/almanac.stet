@@ -5,7 +5,7 @@ import widgets/dialog
 import ./play
 import ./rules/game { Harvest }
 
-data Entry {
+data YearRow {
   year: Int,
   kilos: Int,
   cracks: Int,
@@ -15,7 +15,7 @@ data Entry {
   prize: Text,
 }
 
-Entry is fields.Fields
+YearRow is fields.Fields
 
 const columns = [
   data_table.column("year", "Year", width: 62, numeric: true),
@@ -27,15 +27,15 @@ const columns = [
   data_table.column("prize", "Prize", sortable: false, width: 190),
 ]
 
-fn entries_of(earlier: [Harvest], latest: Harvest?) -> List<Entry> {
-  var entries = List<Entry>()
-  for harvest in earlier { entries.push(entry_of(entries.size + 1, harvest)) }
-  if latest is some(harvest) { entries.push(entry_of(entries.size + 1, harvest)) }
-  entries
+fn rows_of(earlier: [Harvest], latest: Harvest?) -> List<YearRow> {
+  var rows = List<YearRow>()
+  for harvest in earlier { rows.push(row_of(rows.size + 1, harvest)) }
+  if latest is some(harvest) { rows.push(row_of(rows.size + 1, harvest)) }
+  rows
 }
 
-fn entry_of(year: Int, harvest: Harvest) -> Entry {
-  Entry {
+fn row_of(year: Int, harvest: Harvest) -> YearRow {
+  YearRow {
     year,
     kilos: harvest.kilos,
     cracks: harvest.cracks,
@@ -47,8 +47,8 @@ fn entry_of(year: Int, harvest: Harvest) -> Entry {
 }
 
 pub view Almanac(on.close) {
-  live entries = entries_of(play.game.earlier_years, play.harvest)
-  live records = data_table.table(@entries, entry => "{entry.year}", columns, is_paged: false)
+  live rows = rows_of(play.game.earlier_years, play.harvest)
+  live records = data_table.table(@rows, row => "{row.year}", columns, is_paged: false)
   live seed = play.garden.seed
 
   <dialog.Dialog class="book" aria-label="Almanac" on.close={on.close()}>

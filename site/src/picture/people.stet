@@ -1,4 +1,5 @@
-// The family. Each is drawn facing left, in centimeters, with their feet at the origin.
+// The people, both the family and the rivals. Each is drawn facing left, in centimeters, with their
+// feet at the origin.
 import browser
 import ./geometry { Point, blend }
 import ./pen { Pen, dot, ink, line, oval, place_at, shape }
