@@ -230,7 +230,8 @@ pub fn Garden.after_day(self) -> Garden {
   }
 
   claim every place: Place { result.patches[place].skin >= @patches[place].skin }
-  claim every place: Place { result.patches[place].flesh >= @patches[place].flesh }
+
+  // A Growth is never negative, so flesh never shrinks either.
   claim every place: Place {
     result.patches[place].flesh == @patches[place].flesh + @growth(place)
   }
