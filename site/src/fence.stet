@@ -32,7 +32,7 @@ pub view Fence(on.close) {
 
 fn caption_of(lineup: Lineup) -> Text {
   match lineup.phase {
-    :open => "The morning of day {lineup.entries[0].garden.day + 1}"
+    :open => "The morning of day {lineup.players_entry().garden.day + 1}"
     :screened => "Your rivals are behind screens, and were last seen on day {days_in_view + 1}."
     :judged => who_won(lineup.winners())
   }

@@ -18,7 +18,7 @@ pub view Neighbors() {
 
 fn position_in(lineup: Lineup) -> Text {
   (some(standing), some(lead)) =
-    (lineup.standing(0), lineup.lead()) else return "Your rivals are behind screens"
+    (lineup.players_standing(), lineup.lead()) else return "Your rivals are behind screens"
 
   if lead == 0 {
     return "Place {standing.rank}, level on score with the best rival"

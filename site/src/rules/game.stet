@@ -188,7 +188,7 @@ pub fn Game.show(self) -> Lineup? {
   claim if result is some(show) and @rope is some(pulled) {
     show.phase == :judged
       and show.has_rivals_after(@rivals_seedling(), summer_days)
-      and show.entries[0].card == Card { kilos: pulled.weight, cracks: @morning.cracks() }
+      and show.players_entry().card == Card { kilos: pulled.weight, cracks: @morning.cracks() }
   }
 
   rope = try @rope
@@ -206,11 +206,13 @@ pub fn Game.harvest(self) -> Harvest? {
   }
 
   claim if result is some(record) {
-    record.standing is not none and @show() is some(show) and record.standing == show.standing(0)
+    record.standing is not none
+      and @show() is some(show)
+      and record.standing == show.players_standing()
   }
 
   rope = try @rope
-  standing = (try @show()).standing(0)
+  standing = (try @show()).players_standing()
   Harvest { kilos: rope.weight, cracks: @morning.cracks(), helpers: rope.helpers, standing }
 }
 

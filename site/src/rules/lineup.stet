@@ -24,7 +24,15 @@ pub type Phase = open | screened | judged
 
 // The player comes first, and then the rivals, always in the same order.
 pub type Lineup { pub readonly phase: Phase, pub readonly entries: List<Entry> }
-  claim @entries.size == growers
+  claim @entries.size == growers and @entries[player_at].grower == :player
+
+const player_at = 0
+
+pub fn Lineup.players_entry(self) -> read Entry {
+  claim result.grower == :player
+
+  @entries[player_at]
+}
 
 // Whether each rival is here with just what they'd grown from this seedling after these days.
 pub spec fn Lineup.has_rivals_after(self, seedling: Garden, days: Day) -> Bool {
@@ -41,7 +49,7 @@ pub spec fn Lineup.has_rivals_after(self, seedling: Garden, days: Day) -> Bool {
 
 // The rivals all begin from the seedling.
 pub fn Lineup.new(mine: Entry, seedling: Garden, is_out: Bool) -> Lineup {
-  proved require seedling.day == 0
+  proved require mine.grower == :player and seedling.day == 0
 
   (phase, days) = if is_out {
     (Phase.judged, summer_days)
@@ -73,9 +81,15 @@ pub fn Lineup.standing(self, at: Int) -> Standing? {
   standing_of(@entries.map(entry => entry.card), at)
 }
 
+pub fn Lineup.players_standing(self) -> Standing? {
+  claim any at in 0..growers { @entries[at].grower == :player and result == @standing(at) }
+
+  @standing(player_at)
+}
+
 // How far the player's score is above the best rival's, which is negative if it's below.
 pub fn Lineup.lead(self) -> Int? {
-  spec mine = @entries[0].card.score()
+  spec mine = @players_entry().card.score()
   claim (result is none) == (@phase == :screened)
   claim if result is some(lead) {
     (every rival in @entries[1..] { lead <= mine - rival.card.score() })
@@ -84,7 +98,7 @@ pub fn Lineup.lead(self) -> Int? {
 
   if @phase == :screened { return none }
   scores = @entries.map(entry => Int(entry.card.score()))
-  scores[0] - max(scores[1], max(scores[2], scores[3]))
+  scores[player_at] - max(scores[1], max(scores[2], scores[3]))
 }
 
 pub fn Lineup.winners(self) -> List<Grower> {

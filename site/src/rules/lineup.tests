@@ -45,11 +45,11 @@ test "the rivals grow all summer, whenever the player harvests" {
 
 test "doing as the Colonel does shares his prize, and watering more boldly beats him" {
   level = show_of(like_the_colonel(90))
-  expect level.scores()[0] == 671 and level.ranks() == [1, 4, 3, 1]
+  expect level.players_entry().card.score() == 671 and level.ranks() == [1, 4, 3, 1]
   expect level.prizes() == [:first, :commended, :third, :first]
   expect level.winners() == [:player, :rival(:colonel)]
   bolder = show_of(like_the_colonel(100))
-  expect bolder.entries[0].card.kilos == 737 and bolder.winners() == [:player]
+  expect bolder.players_entry().card.kilos == 737 and bolder.winners() == [:player]
 }
 
 test "the rivals' seed gains a grade each year, up to 9" {
