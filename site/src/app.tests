@@ -1,5 +1,5 @@
-import test_tabs { css, open_tab }
-import ./helpers/page { open_plot, wait_out_warning }
+import test_tabs { css, open_tab, wait }
+import ./helpers/page { call_helpers, open_plot, text_of, wait_out_warning }
 import ./helpers/plots { Plot }
 
 with test_tabs
@@ -9,6 +9,30 @@ test "the days pass one at a time" {
   expect tab.texts(css(".date")) == ["Day 1 of 42"]
   tab.click("Next day")
   expect tab.texts(css(".date")) == ["Day 2 of 42"]
+}
+
+test "README.md's example plays as it says, from a new game to year 2" {
+  set_time_limit(120s)
+  tab = open_tab("/")
+  tab.set_frame_rate(1)
+  expect text_of(tab, ".today span, .wetness") == "Sun left | 55%"
+  tab.click("Water turnip")
+  expect text_of(tab, ".wetness") == "70%"
+  tab.click("Shade left")
+  expect text_of(tab, ".chores-left") == "0 left today" and tab.is_enabled("Undo")
+  tab.click("Next day")
+  expect text_of(tab, ".date, .wetness") == "Day 2 of 42 | 61%"
+  while tab.is_visible("Ask Grandma") {
+    wait_out_warning(tab)
+    tab.press("g")
+    if tab.has_text(css(".speech"), "Grandma didn't stay.") { tab.press("n") }
+  }
+
+  wait(400ms)
+  tab.click("Fetch the rope")
+  while not tab.is_visible(css(".verdict")) { call_helpers(tab, 1) }
+  tab.click(css(".next-seed button:first-of-type"))
+  expect text_of(tab, "hgroup p") == "Year 2 · Day 1 of 42"
 }
 
 test "the sound can be turned off, and stays off" {
